@@ -1,0 +1,102 @@
+// The tree of sound categories, which says how specific a name is.
+import unicode
+
+// A category's position in the tree's outline.
+pub type Category = Size
+
+type Node { name: Text, parent: Category? }
+
+pub type Tree { nodes: List<Node>, by_name: Map<Text, Category> }
+  // A parent comes before its children, so there are no cycles.
+  claim every at, node in @nodes {
+    if node.parent is some(parent) { parent < at }
+  }
+
+pub type Problem = repeated(name: Text) | uneven_indent
+pub data TreeError { line: Int, problem: Problem }
+
+pub fn Problem.message(self) -> Text {
+  match self {
+    :repeated(name) => "\"{name}\" is already in the tree"
+    :uneven_indent => "the indent doesn't line up with a category above"
+  }
+}
+
+// A category that later lines may still be indented under.
+type Level { indent: Text, category: Category }
+
+// Reads an outline that has a category on each line, indented under the one that it's a kind of.
+pub fn parse(text: Str) -> Tree {
+  var tree = Tree { nodes: [], by_name: Map() }, levels = List<Level>()
+  for index, line in text.trim_prefix("\u{feff}").lines() {
+    name = unicode.trim(line)
+    if name.is_empty() or name.starts_with("#") { continue }
+
+    (indent, _) = line.cut_text(name)
+    depth = depth_of(indent, levels)
+      else fail TreeError { line: index + 1, problem: :uneven_indent }
+    if tree.find(name) is not none { fail TreeError { line: index + 1, problem: :repeated(name) } }
+
+    levels.truncate(depth)
+    category = tree.add(name, levels.last()?.category)
+    levels.push(Level { indent, category })
+  }
+
+  tree
+}
+
+// Indents are compared as text, since a tab isn't worth any certain number of spaces.
+fn depth_of(indent: Str, levels: [Level]) -> Size? {
+  deepest = levels.last() else return 0
+  if indent.size > deepest.indent.size and indent.starts_with(deepest.indent) { return levels.size }
+  levels.find_where(level => level.indent == indent)
+}
+
+fn Tree.add(edit self, name: Str, parent: Category?) -> Category {
+  require if parent is some(above) { above < @nodes.size }
+
+  category = @nodes.size
+  @nodes.push(Node { name, parent })
+  @by_name[unicode.name_key(name)] = category
+  category
+}
+
+pub fn Tree.find(self, name: Str) -> Category? { @by_name.get(unicode.name_key(name)) }
+
+pub fn Tree.name(self, category: Category) -> Str { @nodes[category].name }
+
+// Whether `category` is `broad` itself, or is anywhere below it.
+pub spec fn Tree.is_kind_of(self, category: Category, broad: Category) -> Bool {
+  decreases category
+  claim if result { broad <= category }
+
+  if category == broad { return true }
+  node = @nodes.get(category) else return false
+  parent = node.parent else return false
+  @is_kind_of(parent, broad)
+}
+
+// Returns the most specific category that both are a kind of, if there is one.
+pub fn Tree.common(self, a: Category, b: Category) -> Category? {
+  claim every broad: Category {
+    (@is_kind_of(a, broad) and @is_kind_of(b, broad))
+      == (result is some(both) and @is_kind_of(both, broad))
+  }
+
+  var left = a, right = b
+  while left != right {
+    invariant every broad: Category {
+      (@is_kind_of(a, broad) and @is_kind_of(b, broad))
+        == (@is_kind_of(left, broad) and @is_kind_of(right, broad))
+    }
+
+    if left > right { left = try @nodes[left].parent } else { right = try @nodes[right].parent }
+  }
+
+  left
+}
+
+// Whether both names can be right about one sound, as "thrush" and "blackbird" can.
+pub fn Tree.are_compatible(self, a: Category, b: Category) -> Bool {
+  @common(a, b) is some(both) and (both == a or both == b)
+}
