@@ -11,6 +11,8 @@ pub const outline = """
   traffic
   """
 
-pub fn park() -> Tree { tree.parse(outline) catch _ { panic("the sample tree is valid") } }
+pub fn park() -> Tree {
+  tree.parse(outline) catch _ { panic("the sample tree is valid") }
+}
 
 pub fn category(name: Str) -> Category { park().find(name) else panic("it's in the sample tree") }

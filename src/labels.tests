@@ -1,0 +1,52 @@
+import ./samples { category, park }
+
+const header = "start,end,low,high,source\n"
+
+fn wren_on_line(line: Int) -> Label {
+  patch = Patch { time: Span { low: 1.5, high: 2 }, pitch: Span { low: 4000, high: 9000 } }
+  Label { patch, source: category("wren"), line }
+}
+
+test "a label keeps its line in the file" {
+  text = "{header}1.5,2,4000,9000,wren\n\n,,,,\n1.5,2,4000,9000,wren"
+  expect parse(text, park()) == [wren_on_line(2), wren_on_line(5)]
+  expect parse(header, park()).is_empty()
+}
+
+test "columns are found by name, however a spreadsheet saved them" {
+  text = each(
+    "\u{feff}Source, Start, End, Note, Low, High\r\nWren, 1.5, 2,\"far, faint\", 4000, 9000\r\n",
+    "start\tend\tlow\thigh\tsource\n1.5\t2\t4000\t9000\twren\n",
+    "start;end;low;high;source\n1.5;2;4000;9000;wren\n",
+  )
+  expect parse(text, park()) == [wren_on_line(2)]
+}
+
+fn refusal(text: Str) -> Text {
+  _ = parse(text, park()) catch e { return "{e.line}: {e.problem.message()}" }
+  "accepted"
+}
+
+test refusal {
+  ""                        => "1: the header has no \"start\" column"
+  "start,end,low,source\n"  => "1: the header has no \"high\" column"
+  "{header}x,2,3,4,wren"    => "2: start is \"x\", not a number from 0 to a trillion"
+  "{header}1,2,-3,4,wren"   => "2: low is \"-3\", not a number from 0 to a trillion"
+  "{header}1,1,3,4,wren"    => "2: end has to be greater than start"
+  "{header}1,2,4,3,wren"    => "2: high has to be greater than low"
+  "{header}\n1,2,3,4,robin" => "3: \"robin\" isn't in the tree of categories"
+}
+
+test "a short row is refused" {
+  expect parse("{header}1,2,3,4,wren\n1,2,3", park()) fails LabelError {
+    line: 3,
+    problem: :bad_csv(:wrong_cell_count),
+  }
+}
+
+test "a damaged file is read or refused, without a panic" (position: u16, new_byte: u8?) {
+  var bytes = concat([header, "1.5,2,4e3,9000,\"song thrush\"\r\n0,1,0,1,wren\n"])
+  index = Int(position) % bytes.size
+  if new_byte is some(byte) { bytes[index] = byte } else { bytes.truncate(index) }
+  expect not refusal(bytes.utf8_lossy()).is_empty()
+}
