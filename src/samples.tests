@@ -1,4 +1,6 @@
 // Sample data that the tests share.
+import ./labels { Label }
+import ./spans { Measure, Patch, Span }
 import ./tree { Category, Tree }
 
 pub const outline = """
@@ -16,3 +18,18 @@ pub fn park() -> Tree {
 }
 
 pub fn category(name: Str) -> Category { park().find(name) else panic("it's in the sample tree") }
+
+pub table Band | bottom: Measure | top: Measure {
+  low          | 300             | 800
+  high         | 4000            | 9000
+  wide         | 300             | 9000
+}
+
+pub fn label(name: Str, start: Measure, end: Measure, band: Band = :high) -> Label {
+  patch = Patch {
+    time: Span { low: start, high: end },
+    pitch: Span { low: band.bottom, high: band.top },
+  }
+
+  Label { patch, source: category(name), line: 0 }
+}

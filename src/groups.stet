@@ -1,0 +1,154 @@
+// Groups of labels, and the only way to merge them. The pairing module decides which merges to try.
+// Whatever it tries, this one never loses a label or mixes two separate sounds.
+import ./labels { Label }
+import ./spans { Patch }
+
+// The labels that each listener gave to one sound.
+pub type Group {
+  pub readonly first: List<Label> = [],
+  pub readonly second: List<Label> = [],
+  // It would have joined another group, but for a simultaneous sound there in another pitch range.
+  pub readonly was_kept_apart: Bool = false,
+}
+  claim @first.size + @second.size >= 1
+  // Simultaneous sounds in separate pitch ranges are never merged, whoever marked them.
+  claim none_separate(@first, @first)
+  claim none_separate(@first, @second)
+  claim none_separate(@second, @second)
+
+// No two of these labels share a moment without also sharing a pitch.
+pub spec fn none_separate(these: [Label], those: [Label]) -> Bool {
+  every this in these {
+    every that in those {
+      if max(this.patch.time.low, that.patch.time.low)
+          < min(this.patch.time.high, that.patch.time.high) {
+        max(this.patch.pitch.low, that.patch.pitch.low)
+          < min(this.patch.pitch.high, that.patch.pitch.high)
+      }
+    }
+  }
+}
+
+fn are_separate(a: Patch, b: Patch) -> Bool {
+  a.time.overlaps(b.time) and not a.pitch.overlaps(b.pitch)
+}
+
+fn can_mix(these: [Label], those: [Label]) -> Bool {
+  claim result == none_separate(these, those)
+
+  these.all(this => those.all(that => not are_separate(this.patch, that.patch)))
+}
+
+fn Group.can_join(self, other: Group) -> Bool {
+  can_mix(@first, other.first)
+    and can_mix(@first, other.second)
+    and can_mix(@second, other.first)
+    and can_mix(@second, other.second)
+}
+
+pub fn Group.labels(self) -> List<Label> { @first + @second }
+
+// The smallest patch that holds all of the group's labels.
+pub fn Group.extent(self) -> Patch { hull(@labels()) else panic("a group has a label") }
+
+pub fn hull(labels: [Label]) -> Patch? {
+  var patch = (try labels.first()).patch
+  for label in labels { patch = patch.hull(label.patch) }
+  patch
+}
+
+// How many times a label appears among each listener's labels in these groups.
+pub spec fn count_first(groups: [Group], label: Label) -> Int {
+  groups.sum(group => group.first.count_of(label))
+}
+
+pub spec fn count_second(groups: [Group], label: Label) -> Int {
+  groups.sum(group => group.second.count_of(label))
+}
+
+// Every label is in exactly one group, under the listener who wrote it, and no others are.
+pub spec fn is_partition(groups: [Group], first: [Label], second: [Label]) -> Bool {
+  every label: Label {
+    count_first(groups, label) == first.count_of(label)
+      and count_second(groups, label) == second.count_of(label)
+  }
+}
+
+// Groups that are still being merged. Each stays in its slot until it's merged into another.
+pub type Draft { slots: List<Group?> }
+
+spec fn count_first_in(slot: Group?, label: Label) -> Int {
+  if slot is some(group) { group.first.count_of(label) } else { 0 }
+}
+
+spec fn count_second_in(slot: Group?, label: Label) -> Int {
+  if slot is some(group) { group.second.count_of(label) } else { 0 }
+}
+
+// The same as `is_partition`, for a draft.
+pub spec fn Draft.holds(self, first: [Label], second: [Label]) -> Bool {
+  every label: Label {
+    @slots.sum(slot => count_first_in(slot, label)) == first.count_of(label)
+      and @slots.sum(slot => count_second_in(slot, label)) == second.count_of(label)
+  }
+}
+
+// Gives each label a slot of its own, in order, beginning with the first listener's.
+pub fn Draft.new(first: [Label], second: [Label]) -> Draft {
+  claim result.holds(first, second)
+
+  var slots = List<Group?>()
+  for label in first { slots.push(Group { first: [label] }) }
+  for label in second { slots.push(Group { second: [label] }) }
+  Draft { slots }
+}
+
+// Returns false, and moves nothing, if the merge would mix two separate sounds.
+pub fn Draft.merge(edit self, from: Size, into: Size) -> Bool {
+  require from != into
+  claim every first: [Label], second: [Label] {
+    if (old self).holds(first, second) { @holds(first, second) }
+  }
+
+  var moved = @slots[from].take() else panic("a group is merged only once")
+  edit target = @slots[into] else panic("nothing joins a group that has moved")
+  if not moved.can_join(target) {
+    moved.was_kept_apart = true
+    @slots[from] = moved
+    return false
+  }
+
+  target.first.extend(moved.first)
+  target.second.extend(moved.second)
+  target.was_kept_apart = false
+  true
+}
+
+// Returns the groups in order of time.
+pub fn Draft.finish(take self) -> List<Group> {
+  claim every first: [Label], second: [Label] {
+    if (old self).holds(first, second) { is_partition(result, first, second) }
+  }
+
+  var found = List<Group>()
+  for at, slot in @slots {
+    invariant every label: Label {
+      count_first(found, label) == @slots[..at].sum(each => count_first_in(each, label))
+        and count_second(found, label) == @slots[..at].sum(each => count_second_in(each, label))
+    }
+
+    if slot is some(group) { found.push(group) }
+  }
+
+  spec unsorted = found
+  found.sort_by(group => group.extent())
+  prove every label: Label { count_first(found, label) == count_first(unsorted, label) } by {
+    permutation_sum(found, unsorted, group => group.first.count_of(label))
+  }
+
+  prove every label: Label { count_second(found, label) == count_second(unsorted, label) } by {
+    permutation_sum(found, unsorted, group => group.second.count_of(label))
+  }
+
+  found
+}
