@@ -33,3 +33,32 @@ pub fn label(name: Str, start: Measure, end: Measure, band: Band = :high) -> Lab
 
   Label { patch, source: category(name), line: 0 }
 }
+
+pub table Name | text: Str {
+  bird         | "bird"
+  thrush       | "thrush"
+  blackbird    | "blackbird"
+  song_thrush  | "song thrush"
+  wren         | "wren"
+  traffic      | "traffic"
+}
+
+pub type Step = Int where 0 <= it <= 7
+
+// A label on a coarse grid, so that generated ones often overlap, touch and tie.
+pub data Mark { name: Name, start: Step, length: Step, bottom: Step, width: Step }
+
+pub fn labels_of(marks: [Mark]) -> List<Label> {
+  var made = List<Label>()
+  for at, mark in marks {
+    time = Span { low: Measure(mark.start * 2), high: Measure(mark.start * 2 + mark.length + 1) }
+    pitch = Span { low: Measure(mark.bottom), high: Measure(mark.bottom + mark.width + 1) }
+    made.push(Label {
+      patch: Patch { time, pitch },
+      source: category(mark.name.text),
+      line: at + 2,
+    })
+  }
+
+  made
+}

@@ -1,0 +1,51 @@
+// Finds the pairs of labels, one from each listener, that could be about the same sound.
+import ./labels { Label }
+import ./spans { Patch, Span }
+
+// `first` and `second` are positions in each listener's labels. The stronger a link is, the more
+// alike its labels are.
+pub data Link { first: Size, second: Size, strength: F64 }
+
+// Links every two labels that overlap, strongest first. Both lists have to be in order of time.
+pub fn find(first: [Label], second: [Label]) -> List<Link> {
+  var links = List<Link>()
+
+  // Each pair is found from the label that starts earlier, or from the first listener's in a tie.
+  for i, label in first {
+    from = second.partition_point(other => other.patch.time.low < label.patch.time.low)
+    to = second.partition_point(other => other.patch.time.low < label.patch.time.high)
+    for j in from..to { add_if_overlapping(edit links, first, second, i, j) }
+  }
+
+  for j, label in second {
+    from = first.partition_point(other => other.patch.time.low <= label.patch.time.low)
+    to = first.partition_point(other => other.patch.time.low < label.patch.time.high)
+    for i in from..to { add_if_overlapping(edit links, first, second, i, j) }
+  }
+
+  links.sort_by(link => (-link.strength, link.first, link.second))
+  links
+}
+
+fn add_if_overlapping(edit links: List<Link>, first: [Label], second: [Label], i: Size, j: Size) {
+  a = first[i]
+  b = second[j]
+  shared = a.patch.shared(b.patch) else return
+  likeness = area(shared) / area(a.patch.hull(b.patch))
+
+  // The very same name counts for a lot, but not so much that it beats a far better fit.
+  strength = if a.source == b.source { 2.0 * likeness } else { likeness }
+  links.push(Link { first: i, second: j, strength })
+}
+
+fn area(patch: Patch) -> F64 { F64(patch.time.length()) * F64(patch.pitch.length()) }
+
+// Whether the overlap is at least half of the shorter label, and half of the narrower one's pitch.
+// A chirp in a bout has that, and one that only grazes the bout's end doesn't.
+pub fn is_solid(a: Patch, b: Patch) -> Bool {
+  shares_half(a.time, b.time) and shares_half(a.pitch, b.pitch)
+}
+
+fn shares_half(a: Span, b: Span) -> Bool {
+  a.shared(b) is some(shared) and shared.length() * 2 >= min(a.length(), b.length())
+}
