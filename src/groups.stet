@@ -46,6 +46,12 @@ fn Group.can_join(self, other: Group) -> Bool {
     and can_mix(@second, other.second)
 }
 
+// A label that both listeners wrote, to the letter.
+pub fn Group.of_twins(label: Label) -> Group { Group { first: [label], second: [label] } }
+
+// The same group, with the listeners exchanged.
+pub fn Group.mirrored(self) -> Group { Group { ..self, first: @second, second: @first } }
+
 pub fn Group.labels(self) -> List<Label> { @first + @second }
 
 // The smallest patch that holds all of the group's labels.

@@ -1,0 +1,103 @@
+// Decides which labels are about the same sound.
+//
+// Taking every chain of overlaps as a group would turn a dawn chorus into one. So each group starts
+// as a pair, and another label can only join by overlapping one of that pair.
+import ./groups { Draft, Group, is_partition }
+import ./labels { Label }
+import ./links
+import ./tree { Tree }
+
+// Returns the groups in order of time.
+pub fn group_labels(first: [Label], second: [Label], tree: Tree) -> List<Group> {
+  claim is_partition(result, first, second)
+
+  // An exact tie has to go one way or the other. Putting the two lists in order by what they hold
+  // makes it go the same way whichever was given first.
+  a = first.sorted()
+  b = second.sorted()
+  if a == b { return group_twins(a) }
+  if a < b { return group_sorted(a, b, tree) }
+  group_sorted(b, a, tree).map(group => group.mirrored())
+}
+
+pub proof fn exchanging_files_keeps_groups(first: [Label], second: [Label], tree: Tree) {
+  claim group_labels(second, first, tree)
+    == group_labels(first, second, tree).map(group => group.mirrored())
+}
+
+// Groups a list of labels with a copy of itself.
+fn group_twins(labels: [Label]) -> List<Group> {
+  claim is_partition(result, labels, labels)
+  claim result.all(group => group.first == group.second)
+
+  var twins = List<Group>()
+  for at, label in labels {
+    invariant is_partition(twins, labels[..at], labels[..at])
+
+    twins.push(Group.of_twins(label))
+  }
+
+  twins
+}
+
+// The rounds go from the best evidence to the weakest. Each takes only the labels that are still
+// alone, so a weak link never drags a label into a sound that's already accounted for.
+table Round {
+  solid
+  grazing
+}
+
+// A link's two labels, by their slots in the draft.
+data Edge { a: Size, b: Size }
+
+fn group_sorted(first: [Label], second: [Label], tree: Tree) -> List<Group> {
+  claim is_partition(result, first, second)
+
+  by_slot = first + second
+  var draft = Draft.new(first, second), homes = List<Size?>.filled(by_slot.size, none)
+  var edges =
+    links.find(first, second).map(link => Edge { a: link.first, b: first.size + link.second })
+  for round in Round.all {
+    invariant draft.holds(first, second)
+
+    edges.retain(edge => homes[edge.a] is none and homes[edge.b] is none)
+    pair_and_join(edit draft, edit homes, admitted(round, edges, by_slot, tree))
+  }
+
+  draft.finish()
+}
+
+fn admitted(round: Round, edges: [Edge], by_slot: [Label], tree: Tree) -> List<Edge> {
+  edges.filter(edge => round.admits(by_slot[edge.a], by_slot[edge.b], tree))
+}
+
+fn Round.admits(self, a: Label, b: Label, tree: Tree) -> Bool {
+  match self {
+    :solid => tree.are_compatible(a.source, b.source) and links.is_solid(a.patch, b.patch)
+    :grazing => tree.are_compatible(a.source, b.source)
+  }
+}
+
+// The edges come strongest first. `homes` has the slot that each label has ended up in, or none if
+// it's still alone.
+fn pair_and_join(edit draft: Draft, edit homes: [Size?], edges: [Edge]) {
+  claim every first: [Label], second: [Label] {
+    if (old draft).holds(first, second) { draft.holds(first, second) }
+  }
+
+  // Pairs come first, so that two birds singing over each other stay two groups.
+  for Edge { a, b } in edges {
+    if homes[a] is none and homes[b] is none and draft.merge(b, a) {
+      homes[a] = a
+      homes[b] = a
+    }
+  }
+
+  // Every edge now has a paired label on at least one end, and a lone one on the other joins it.
+  for Edge { a, b } in edges {
+    (lone, partner) = if homes[a] is none { (a, b) } else { (b, a) }
+    if homes[lone] is none and homes[partner] is some(home) and draft.merge(lone, home) {
+      homes[lone] = home
+    }
+  }
+}

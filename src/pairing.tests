@@ -1,0 +1,90 @@
+import ./samples { Mark, label, labels_of, park }
+
+// Writes each group as the positions of its labels in the two lists, such as "0 1|0".
+fn grouped(first: [Label], second: [Label]) -> List<Text> {
+  group_labels(numbered(first), numbered(second), park())
+    .map(group => "{positions(group.first)}|{positions(group.second)}")
+}
+
+fn numbered(labels: [Label]) -> List<Label> {
+  List.filled_by(labels.size, at => Label { ..labels[at], line: at })
+}
+
+fn positions(labels: [Label]) -> Text {
+  labels.map(one => one.line).sorted().map(line => "{line}").join(" ")
+}
+
+test "chirps join the bout that holds them, but not one that they graze" {
+  chirps = [label("wren", 1, 2), label("wren", 3, 4), label("bird", 5, 6), label("wren", 6.9, 8)]
+  expect grouped(chirps, [label("wren", 1, 7)]) == ["0 1 2|0", "3|"]
+}
+
+test "a small overlap is enough when there's nothing better" {
+  expect grouped([label("wren", 1, 2)], [label("wren", 1.9, 3)]) == ["0|0"]
+  expect grouped([label("wren", 1, 2)], [label("wren", 2, 3)]) == ["0|", "|0"]
+}
+
+test "overlapping songs stay in their own pairs" {
+  first = [label("wren", 0, 4), label("wren", 1, 5), label("wren", 4, 8)]
+  second = [label("wren", 0.3, 4.3), label("wren", 2, 5), label("wren", 4.5, 8)]
+  expect grouped(first, second) == ["0|0", "1|1", "2|2"]
+}
+
+test "a chirp isn't taken from its bout by another bout that it grazes" {
+  chirps = [label("wren", 0, 2), label("wren", 4, 5)]
+  expect grouped(chirps, [label("wren", 0, 5), label("wren", 4.9, 9)]) == ["0 1|0", "|1"]
+}
+
+test "each listener may split a sound in a different place" {
+  first = [label("wren", 0, 7), label("wren", 8, 10)]
+  second = [label("wren", 0, 1), label("wren", 2, 10)]
+  expect grouped(first, second) == ["0 1|0 1"]
+}
+
+test "a wide label goes with just one of two simultaneous sounds" {
+  first = [label("pigeon", 0, 2, :low), label("wren", 0, 2)]
+  expect grouped(first, [label("bird", 0, 2, :wide)]) == ["0|", "1|0"]
+  expect grouped([label("bird", 0, 2, :low)], [label("bird", 0, 2)]) == ["0|", "|0"]
+}
+
+test "a sound inside a bout of another is not part of it" {
+  first = [label("wren", 0, 1), label("pigeon", 2, 3, :low), label("wren", 4, 5)]
+  expect grouped(first, [label("wren", 0, 5, :wide)]) == ["0 2|0", "1|"]
+}
+
+test "empty and identical files" {
+  twice = [label("wren", 0, 1), label("wren", 0, 1)]
+  expect grouped([], []).is_empty()
+  expect grouped(twice, []) == ["0|", "1|"]
+  expect grouped(twice, twice) == ["0|0", "1|1"]
+  expect grouped(twice, [twice[0], twice[1], label("wren", 5, 6)]) == ["0|0", "1|1", "|2"]
+}
+
+test "a label is only grouped if it overlaps one of the other listener's" (
+  ann: List<Mark>,
+  ben: List<Mark>,
+) {
+  for group in group_labels(labels_of(ann), labels_of(ben), park()) {
+    if group.labels().size == 1 { continue }
+    expect group.first.all(a => group.second.any(b => a.patch.overlaps(b.patch)))
+    expect group.second.all(b => group.first.any(a => a.patch.overlaps(b.patch)))
+    expect not group.was_kept_apart
+  }
+}
+
+test "a label that the other listener plainly marked too is never missed" (
+  ann: List<Mark>,
+  ben: List<Mark>,
+) {
+  tree = park()
+  second = labels_of(ben)
+  found = group_labels(labels_of(ann), second, tree)
+  missed = found.filter(group => group.second.is_empty() and not group.was_kept_apart)
+  alone = found.filter(group => group.first.is_empty()).flat_map(group => group.labels())
+  for a in missed.flat_map(group => group.labels()) {
+    for b in second.filter(other => tree.are_compatible(a.source, other.source)) {
+      expect not links.is_solid(a.patch, b.patch)
+      expect not (alone.has(b) and a.patch.overlaps(b.patch))
+    }
+  }
+}
