@@ -49,3 +49,10 @@ pub fn is_solid(a: Patch, b: Patch) -> Bool {
 fn shares_half(a: Span, b: Span) -> Bool {
   a.shared(b) is some(shared) and shared.length() * 2 >= min(a.length(), b.length())
 }
+
+// Whether `cover` takes in at least a third of a patch's time, and a third of its pitch.
+pub fn covers_a_third(cover: Patch, patch: Patch) -> Bool {
+  cover.shared(patch) is some(shared)
+    and shared.time.length() * 3 >= patch.time.length()
+    and shared.pitch.length() * 3 >= patch.pitch.length()
+}

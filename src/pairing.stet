@@ -5,7 +5,8 @@
 import ./groups { Draft, Group, is_partition }
 import ./labels { Label }
 import ./links
-import ./tree { Tree }
+import ./spans { Patch }
+import ./tree { Category, Tree }
 
 // Returns the groups in order of time.
 pub fn group_labels(first: [Label], second: [Label], tree: Tree) -> List<Group> {
@@ -43,8 +44,9 @@ fn group_twins(labels: [Label]) -> List<Group> {
 // The rounds go from the best evidence to the weakest. Each takes only the labels that are still
 // alone, so a weak link never drags a label into a sound that's already accounted for.
 table Round {
-  solid
-  grazing
+  solid     // The names are compatible, and the labels overlap well.
+  confused  // The names conflict, but the listeners marked much the same patch.
+  grazing   // The names are compatible, and the labels overlap at all.
 }
 
 // A link's two labels, by their slots in the draft.
@@ -68,14 +70,44 @@ fn group_sorted(first: [Label], second: [Label], tree: Tree) -> List<Group> {
 }
 
 fn admitted(round: Round, edges: [Edge], by_slot: [Label], tree: Tree) -> List<Edge> {
-  edges.filter(edge => round.admits(by_slot[edge.a], by_slot[edge.b], tree))
+  match round {
+    :solid => edges.filter(edge => edge.is_compatible(by_slot, tree) and edge.is_solid(by_slot))
+    :confused => {
+      conflicts =
+        edges.filter(edge => not edge.is_compatible(by_slot, tree) and edge.is_solid(by_slot))
+      well_covered(conflicts, by_slot)
+    }
+    :grazing => edges.filter(edge => edge.is_compatible(by_slot, tree))
+  }
 }
 
-fn Round.admits(self, a: Label, b: Label, tree: Tree) -> Bool {
-  match self {
-    :solid => tree.are_compatible(a.source, b.source) and links.is_solid(a.patch, b.patch)
-    :grazing => tree.are_compatible(a.source, b.source)
+fn Edge.is_compatible(self, by_slot: [Label], tree: Tree) -> Bool {
+  tree.are_compatible(by_slot[@a].source, by_slot[@b].source)
+}
+
+fn Edge.is_solid(self, by_slot: [Label]) -> Bool {
+  links.is_solid(by_slot[@a].patch, by_slot[@b].patch)
+}
+
+// Keeps an edge if each of its labels is well covered by the labels that have the other one's name.
+// So a bout is confused with a run of chirps that spreads across it, but not with one stray chirp.
+fn well_covered(edges: [Edge], by_slot: [Label]) -> List<Edge> {
+  var covers = Map<(Size, Category), Patch>()
+  for Edge { a, b } in edges {
+    for (slot, other) in [(a, by_slot[b]), (b, by_slot[a])] {
+      edit cover = covers.get_or_insert((slot, other.source), other.patch)
+      cover = cover.hull(other.patch)
+    }
   }
+
+  var covered = Set<(Size, Category)>()
+  for (slot, source), cover in covers {
+    if links.covers_a_third(cover, by_slot[slot].patch) { _ = covered.add((slot, source)) }
+  }
+
+  edges.filter(edge => {
+    covered.has((edge.a, by_slot[edge.b].source)) and covered.has((edge.b, by_slot[edge.a].source))
+  })
 }
 
 // The edges come strongest first. `homes` has the slot that each label has ended up in, or none if

@@ -52,6 +52,27 @@ test "a sound inside a bout of another is not part of it" {
   expect grouped(first, [label("wren", 0, 5, :wide)]) == ["0 2|0", "1|"]
 }
 
+test "two names for the same patch are one sound" {
+  expect grouped([label("blackbird", 0, 3)], [label(each("song thrush", "traffic"), 0, 1)])
+    == ["0|0"]
+  expect grouped([label("blackbird", 0, 3)], [label("song thrush", 2, 5)]) == ["0|", "|0"]
+}
+
+test "a bout is confused with chirps that spread across it, but not with a stray one" {
+  chirps = [label("song thrush", 0, 1), label("wren", 4, 5), label("song thrush", 9, 10)]
+  expect grouped(chirps, [label("blackbird", 0, 10)]) == ["0 2|0", "1|"]
+}
+
+test "a narrow sound isn't confused with a wide noise around it" {
+  expect grouped([label("pigeon", 0, 9, :low)], [label("traffic", 0, 10, :wide)]) == ["0|", "|0"]
+}
+
+test "a compatible name wins if it overlaps well, and not if it only grazes" {
+  song = label("blackbird", 0, 2)
+  expect grouped([song], [label("wren", 0, 2), label("thrush", 1, 3)]) == ["|0", "0|1"]
+  expect grouped([song], [label("wren", 0, 2), label("thrush", 1.5, 3)]) == ["0|0", "|1"]
+}
+
 test "empty and identical files" {
   twice = [label("wren", 0, 1), label("wren", 0, 1)]
   expect grouped([], []).is_empty()

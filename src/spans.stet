@@ -3,7 +3,7 @@
 // Seconds or hertz. It's exact, so labels that only touch never seem to overlap.
 pub type Measure = Decimal(6)
 
-// A little under the most that a Measure can hold, so that adding two can't overflow.
+// About a ninth of what a Measure can hold, which leaves room to add a few together.
 pub const max_measure: Measure = 1_000_000_000_000
 
 // Reads a number that isn't negative, rounded to six decimal places.
