@@ -9,8 +9,8 @@
   in one group, so it goes with the closer match. The other sound is "kept apart", not "missed".
 
 ## What must always hold
-1. An agreed label never names a sound more specifically than both of us did, and never covers time
-   or pitch that lies outside what either of us marked.
+1. An agreed label never names a sound more specifically than both of us did, and never sticks out
+   past what either of us marked, in time or in pitch.
 2. Two sounds at the same time in separate pitch ranges are never put in one group, even if a wide
    label covers both.
 3. Every label that we wrote is in exactly one group. None is lost, and none is counted twice.

@@ -57,9 +57,27 @@ pub fn Group.labels(self) -> List<Label> { @first + @second }
 // The smallest patch that holds all of the group's labels.
 pub fn Group.extent(self) -> Patch { hull(@labels()) else panic("a group has a label") }
 
-pub fn hull(labels: [Label]) -> Patch? {
+// The same for each listener's labels, or none if only one listener marked the sound.
+pub fn Group.extents(self) -> (Patch, Patch)? { (try hull(@first), try hull(@second)) }
+
+// On each of its four sides, one of these labels goes at least as far as the patch does.
+pub spec fn reaches(labels: [Label], patch: Patch) -> Bool {
+  labels.any(label => label.patch.time.low <= patch.time.low)
+    and labels.any(label => label.patch.time.high >= patch.time.high)
+    and labels.any(label => label.patch.pitch.low <= patch.pitch.low)
+    and labels.any(label => label.patch.pitch.high >= patch.pitch.high)
+}
+
+fn hull(labels: [Label]) -> Patch? {
+  claim if result is some(patch) { reaches(labels, patch) } else { labels.is_empty() }
+
   var patch = (try labels.first()).patch
-  for label in labels { patch = patch.hull(label.patch) }
+  for label in labels {
+    invariant reaches(labels, patch)
+
+    patch = patch.hull(label.patch)
+  }
+
   patch
 }
 

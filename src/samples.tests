@@ -1,5 +1,7 @@
 // Sample data that the tests share.
+import ./groups { Group }
 import ./labels { Label }
+import ./pairing
 import ./spans { Measure, Patch, Span }
 import ./tree { Category, Tree }
 
@@ -32,6 +34,11 @@ pub fn label(name: Str, start: Measure, end: Measure, band: Band = :high) -> Lab
   }
 
   Label { patch, source: category(name), line: 0 }
+}
+
+pub fn only_group(first: [Label], second: [Label]) -> Group {
+  [group] = pairing.group_labels(first, second, park()) else panic("these labels are one sound")
+  group
 }
 
 pub table Name | text: Str {
