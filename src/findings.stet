@@ -1,0 +1,92 @@
+// Says how the listeners differ about each sound.
+import ./agreement { Agreed }
+import ./groups { Group }
+import ./labels { Label }
+import ./pairing
+import ./spans { Measure }
+import ./tree { Category, Tree }
+
+pub table Difference | text: Str {
+  missed             | "missed"
+  kept_apart         | "kept apart"
+  confusion          | "confusion"
+  specificity        | "specificity"
+  grouping           | "grouping"
+  timing             | "timing"
+}
+
+// What each listener called the same sound.
+pub data NamePair { first: Category, second: Category }
+
+NamePair is Ordered
+
+pub data Finding {
+  group: Group,
+  agreed: Agreed?,
+  // It's empty if the listeners agree in full.
+  differences: List<Difference>,
+  // Each pair of different names on overlapping labels, once.
+  name_pairs: List<NamePair>,
+}
+
+// Returns a finding for each group, in order of time. Starts or ends that are no more than
+// `tolerance` seconds apart count as the same.
+pub fn reconcile(first: [Label], second: [Label], tree: Tree, tolerance: Measure) -> List<Finding> {
+  pairing.group_labels(first, second, tree).map(group => examine(group, tree, tolerance))
+}
+
+fn examine(group: Group, tree: Tree, tolerance: Measure) -> Finding {
+  name_pairs = find_name_pairs(group)
+  Finding {
+    group,
+    agreed: agreement.agreed_label(group, tree),
+    differences: find_differences(group, name_pairs.map(pair => pair.difference(tree)), tolerance),
+    name_pairs,
+  }
+}
+
+fn find_name_pairs(group: Group) -> List<NamePair> {
+  var pairs = Set<NamePair>()
+  for a in group.first {
+    for b in group.second {
+      if a.source != b.source and a.patch.overlaps(b.patch) {
+        _ = pairs.add(NamePair { first: a.source, second: b.source })
+      }
+    }
+  }
+
+  pairs.keys().sorted()
+}
+
+pub fn NamePair.difference(self, tree: Tree) -> Difference {
+  if tree.are_compatible(@first, @second) { :specificity } else { :confusion }
+}
+
+fn find_differences(group: Group, in_names: [Difference], tolerance: Measure) -> List<Difference> {
+  (first, second) =
+    group.extents() else return [if group.was_kept_apart { :kept_apart } else { :missed }]
+
+  var found = Difference.all.filter(difference => in_names.has(difference))
+  if group.first.size > 1 or group.second.size > 1 { found.push(:grouping) }
+
+  // A bout is compared with the whole run of chirps, so the gaps between them don't count.
+  offset = max((first.time.low - second.time.low).abs(), (first.time.high - second.time.high).abs())
+  if offset > tolerance { found.push(:timing) }
+
+  found
+}
+
+pub data Confusion { names: NamePair, difference: Difference, sounds: Int }
+
+// Counts the sounds that got each pair of names. A bout counts once, however many chirps it has.
+// Names that conflict come before those that are only more or less specific, commonest first.
+pub fn confusions(findings: [Finding], tree: Tree) -> List<Confusion> {
+  var counts = Map<NamePair, Int>()
+  for finding in findings {
+    for names in finding.name_pairs { counts.increment(names) }
+  }
+
+  counts
+    .map((names, sounds) => Confusion { names, difference: names.difference(tree), sounds })
+    .sorted_by(row => (row.difference != :confusion, -row.sounds, row.names))
+}

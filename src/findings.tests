@@ -1,0 +1,69 @@
+import ./samples { category, label, park }
+
+fn differences(first: [Label], second: [Label]) -> List<Text> {
+  reconcile(first, second, park(), 0.25)
+    .map(finding => finding.differences.map(difference => difference.text).join(", "))
+}
+
+test "each kind of difference is told from the others" {
+  song = [label("blackbird", 1, 3)]
+  expect differences(song, song) == [""]
+  expect differences(song, []) == ["missed"] and differences([], song) == ["missed"]
+  expect differences(song, [label("wren", 1, 3)]) == ["confusion"]
+  expect differences(song, [label("thrush", 1, 3)]) == ["specificity"]
+  expect differences(song, [label("blackbird", 1, 1.2), label("blackbird", 2.8, 3)]) == ["grouping"]
+  expect differences(song, [label("blackbird", 2, 4)]) == ["timing"]
+}
+
+test "a sound can differ in several ways at once" {
+  expect differences([label("bird", 0, 9)], [label("wren", 1, 2), label("wren", 3, 4)])
+    == ["specificity, grouping, timing"]
+}
+
+test "timing differs only beyond the tolerance, at either end" {
+  song = [label("wren", 1, 3)]
+  expect differences(song, [label("wren", each(0.75, 1.25), each(2.75, 3.25))]) == [""]
+  expect differences(song, [label("wren", each(0.749, 1.251), 3)]) == ["timing"]
+  expect differences(song, [label("wren", 1, each(2.749, 3.251))]) == ["timing"]
+}
+
+test "a sound under the other listener's wide label isn't called missed" {
+  expect differences(
+    [label("pigeon", 0, 2, :low), label("wren", 0, 2)],
+    [label("bird", 0, 2, :wide)],
+  ) == ["kept apart", "specificity"]
+}
+
+fn confusion(first: Str, second: Str, difference: Difference, sounds: Int) -> Confusion {
+  Confusion {
+    names: NamePair { first: category(first), second: category(second) },
+    difference,
+    sounds,
+  }
+}
+
+test "confusions count sounds, not chirps, and keep who said what" {
+  first = [
+    label("wren", 0, 1),
+    label("wren", 2, 3),
+    label("blackbird", 10, 11),
+    label("thrush", 20, 21),
+    label("song thrush", 30, 31),
+    label("song thrush", 40, 41),
+    label("thrush", 50, 51),
+  ]
+  second = [
+    label("pigeon", 0, 3),
+    label("song thrush", 10, 11),
+    label("blackbird", 20, 21),
+    label("blackbird", 30, 31),
+    label("blackbird", 40, 41),
+    label("blackbird", 50, 51),
+  ]
+  expect confusions(reconcile(first, second, park(), 0), park()) == [
+    confusion("song thrush", "blackbird", :confusion, 2),
+    confusion("blackbird", "song thrush", :confusion, 1),
+    confusion("wren", "pigeon", :confusion, 1),
+    confusion("thrush", "blackbird", :specificity, 2),
+  ]
+}
