@@ -1,0 +1,47 @@
+// Picks the stretches of the recording that are worth hearing again.
+import ./findings { Finding }
+import ./spans { Measure, Span }
+
+// Seconds to play before and after a sound, so that it can be picked out.
+const margin: Measure = 1
+
+// In a busy chorus every doubt runs into the next, so they're only gathered up to this many
+// seconds.
+const max_gathered: Measure = 30
+
+pub data Stretch { time: Span, doubts: List<Finding> }
+
+// Whether only listening again can settle it. A vaguer name or a different grouping is a matter of
+// habit, and so is timing, unless the listeners share less than half of the time that they marked.
+pub fn is_in_doubt(finding: Finding) -> Bool {
+  (first, second) = finding.group.extents() else return true
+  shares_half = first.time.shared(second.time) is some(shared)
+    and shared.length() * 2 >= first.time.hull(second.time).length()
+  finding.differences.has(:confusion) or (finding.differences.has(:timing) and not shares_half)
+}
+
+// Returns stretches that hold every doubt, those with the most doubts first. The findings have to
+// be in order of time.
+pub fn to_hear_again(findings: [Finding]) -> List<Stretch> {
+  var found = List<Stretch>()
+  for finding in findings {
+    if not is_in_doubt(finding) { continue }
+
+    time = with_margin(finding.group.extent().time)
+    if edit found.last() is some(latest) and can_gather(latest.time, time) {
+      latest.time = latest.time.hull(time)
+      latest.doubts.push(finding)
+    } else {
+      found.push(Stretch { time, doubts: [finding] })
+    }
+  }
+
+  found.sorted_by(stretch => (-stretch.doubts.size, -stretch.time.length(), stretch.time))
+}
+
+// The recording starts at 0. Its length isn't known, so a margin may run past its end.
+fn with_margin(time: Span) -> Span {
+  Span { low: max(time.low - margin, 0), high: time.high + margin }
+}
+
+fn can_gather(a: Span, b: Span) -> Bool { a.overlaps(b) and a.hull(b).length() <= max_gathered }

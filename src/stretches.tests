@@ -1,0 +1,52 @@
+import ./findings
+import ./labels { Label }
+import ./samples { Mark, label, labels_of, park }
+
+fn stretches_of(first: [Label], second: [Label]) -> List<Stretch> {
+  to_hear_again(findings.reconcile(first, second, park(), 0.25))
+}
+
+// Writes each stretch as its start, its end and how many doubts it has.
+fn summary(first: [Label], second: [Label]) -> List<Text> {
+  stretches_of(first, second)
+    .map(one => "{F64(one.time.low)}-{F64(one.time.high)}: {one.doubts.size}")
+}
+
+test "misses, confusions and large differences in timing are heard again" {
+  song = [label("blackbird", 10, 14)]
+  expect summary(song, []) == ["9-15: 1"]
+  expect summary(song, [label("wren", 10, 14)]) == ["9-15: 1"]
+  expect summary(song, [label("blackbird", 10, 11.9)]) == ["9-15: 1"]
+}
+
+test "differences of habit are not" {
+  song = [label("blackbird", 10, 14)]
+  expect summary(song, [label("thrush", 10, 11), label("bird", 13, 14)]).is_empty()
+  expect summary(song, [label("blackbird", 10, 12)]).is_empty()
+  expect summary([label("wren", 1, 1.1)], [label("wren", 1.09, 1.2)]).is_empty()
+}
+
+test "doubts that are close share a stretch, and the fullest comes first" {
+  first = [label("wren", 0.5, 1), label("wren", 20, 21), label("wren", 50, 55)]
+  expect summary(first, [label("wren", 22, 23)]) == ["19-24: 2", "49-56: 1", "0-2: 1"]
+}
+
+test "a long run of doubts is cut up, but one long sound isn't" {
+  run = List.filled_by(30, at => label("wren", Measure(2 * at + 1), Measure(2 * at + 2)))
+  expect summary(run, []) == ["0-29: 14", "28-57: 14", "56-61: 2"]
+  expect summary([label("traffic", 10, 100)], []) == ["9-101: 1"]
+}
+
+test "every sound that one listener marked alone is in one stretch" (
+  ann: List<Mark>,
+  ben: List<Mark>,
+) {
+  found = findings.reconcile(labels_of(ann), labels_of(ben), park(), 0.25)
+  stretches = to_hear_again(found)
+  for finding in found.filter(one => one.group.labels().size == 1) {
+    time = finding.group.labels()[0].patch.time
+    holders = stretches.filter(stretch => stretch.doubts.has(finding))
+    expect holders.size == 1
+    expect holders[0].time.low <= time.low and time.high <= holders[0].time.high
+  }
+}
