@@ -7,9 +7,11 @@ import printf
 import system
 import ./findings
 import ./labels { Label }
+import ./report
 import ./spans { Measure }
-import ./tables { Review, Table }
+import ./tables { Table }
 import ./tree { Tree }
+import ./wording { Review }
 
 // Reconciles two listeners' labels for one recording. TREE is an indented outline of sound
 // categories. FIRST and SECOND are CSV files with the columns start, end, low, high and source.
@@ -17,15 +19,19 @@ data Options {
   tree: cli.File,
   first: cli.File,
   second: cli.File,
-  csv: Table = :agreed,         // which table to print
+  csv: Table?,                  // print one whole table as CSV, and not the report
+  top: Count = 10,              // how many confusions and stretches the report lists
   tolerance: Duration = 250ms,  // how far apart starts or ends can be and still agree
 }
+
+type Count = Int where it >= 1, "has to be at least 1"
 
 Options is cli.Cli {
   tree as "TREE",
   first as "FIRST",
   second as "SECOND",
-  csv as "--csv",
+  csv as "--csv TABLE",
+  top as "--top N",
   tolerance as "--tolerance TIME"
 }
 
@@ -82,7 +88,11 @@ fn main() -> u8 {
     }
   }
 
-  output = tables.to_csv(options.csv, review)
+  output = match options.csv {
+    some(table) => tables.to_csv(table, review)
+    none => report.write(review, options.top)
+  }
+
   io.with_stdout(add => add(output)) catch e {
     return report_error(3, "the output is incomplete: {e}")
   }

@@ -12,6 +12,32 @@ fn with_example(scene: fn()) {
 
 fn printed(text: Str) -> CommandResult { CommandResult { stdout: "{text}\n" } }
 
+const example_report: Str = embed "../example/report.txt"
+
+test "the report" with scenarios {
+  with_example(() => {
+    expect run_command("sounds.txt ann.csv ben.csv") == CommandResult { stdout: example_report }
+  })
+}
+
+test "a shortened list says how much it leaves out" with scenarios {
+  with_example(() => {
+    shown = run_command("sounds.txt ann.csv ben.csv --top 1").stdout
+    expect shown.contains("\nand 1 more, in --csv confusions\n")
+    expect shown.ends_with("missed by ben\nand 2 more, in --csv stretches\n")
+    expect run_command("sounds.txt ann.csv ben.csv --top 0").exit_code == 2
+  })
+}
+
+test "a report on no labels says that there's nothing to show" with scenarios {
+  with_example(() => {
+    write_file("quiet.csv", "start,end,low,high,source\n")
+    shown = run_command("sounds.txt quiet.csv quiet.csv").stdout
+    expect shown.starts_with("Agreed labels\nnone\n")
+    expect shown.ends_with("Common confusions\nnone\n\nStretches to hear again\nnone\n")
+  })
+}
+
 test "the agreed labels" with scenarios {
   expected = """
     start,end,low,high,source,group,differences

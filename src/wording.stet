@@ -1,0 +1,44 @@
+// The words for the findings, which the report and the CSV tables share.
+import ./findings { Finding }
+import ./labels { Label }
+import ./stretches { Stretch }
+import ./tree { Tree }
+
+// The findings, with the names that are needed to show them.
+pub data Review { findings: List<Finding>, tree: Tree, first_name: Text, second_name: Text }
+
+pub fn differences_text(finding: Finding) -> Text {
+  finding.differences.map(difference => difference.text).join(", ")
+}
+
+// Says what to listen for in a stretch, with a count for anything that comes up more than once.
+pub fn Review.reasons(self, stretch: Stretch) -> List<Text> {
+  var counts = Map<Text, Int>()
+  for doubt in stretch.doubts { counts.increment(@reason(doubt)) }
+  counts.map((reason, count) => if count == 1 { reason } else { "{reason} x{count}" })
+}
+
+fn Review.reason(self, doubt: Finding) -> Text {
+  group = doubt.group
+  first = "{@sources(group.first)} ({@first_name})"
+  second = "{@sources(group.second)} ({@second_name})"
+  lone = if group.first.is_empty() { second } else { first }
+  absent = if group.first.is_empty() { @first_name } else { @second_name }
+  if doubt.differences.has(:missed) {
+    "{@sources(group.labels())} missed by {absent}"
+  } else if doubt.differences.has(:kept_apart) {
+    "{lone} kept apart from another sound"
+  } else if doubt.differences.has(:confusion) {
+    "{first} or {second}"
+  } else {
+    "timing of {@sources(group.labels())}"
+  }
+}
+
+fn Review.sources(self, labels: [Label]) -> Text {
+  Set.of(labels.map(label => label.source))
+    .keys()
+    .sorted()
+    .map(source => @tree.name(source))
+    .join("/")
+}
