@@ -44,6 +44,7 @@ fn group_twins(labels: [Label]) -> List<Group> {
 // The rounds go from the best evidence to the weakest. Each takes only the labels that are still
 // alone, so a weak link never drags a label into a sound that's already accounted for.
 table Round {
+  in_bout   // The names conflict over one short sound, which a long label would otherwise take in.
   solid     // The names are compatible, and the labels overlap well.
   confused  // The names conflict, but the listeners marked much the same patch.
   grazing   // The names are compatible, and the labels overlap at all.
@@ -71,6 +72,7 @@ fn group_sorted(first: [Label], second: [Label], tree: Tree) -> List<Group> {
 
 fn admitted(round: Round, edges: [Edge], by_slot: [Label], tree: Tree) -> List<Edge> {
   match round {
+    :in_bout => confused_in_bouts(edges.filter(edge => edge.is_solid(by_slot)), by_slot, tree)
     :solid => edges.filter(edge => edge.is_compatible(by_slot, tree) and edge.is_solid(by_slot))
     :confused => {
       conflicts =
@@ -87,6 +89,28 @@ fn Edge.is_compatible(self, by_slot: [Label], tree: Tree) -> Bool {
 
 fn Edge.is_solid(self, by_slot: [Label]) -> Bool {
   links.is_solid(by_slot[@a].patch, by_slot[@b].patch)
+}
+
+// If one listener marks ten minutes of "bird" and a wren within it, the other's "robin" on that
+// same song is a confusion. Without this round it would join the long label, and the wren look
+// missed.
+fn confused_in_bouts(solid: [Edge], by_slot: [Label], tree: Tree) -> List<Edge> {
+  var in_bout = Set<Size>(), spoken_for = Set<Size>()
+  for Edge { a, b } in solid.filter(edge => edge.is_compatible(by_slot, tree)) {
+    for (slot, other) in [(a, b), (b, a)] {
+      is_dwarfed = by_slot[other].patch.time.length() > by_slot[slot].patch.time.length() * 3
+      _ = if is_dwarfed { in_bout.add(slot) } else { spoken_for.add(slot) }
+    }
+  }
+
+  // Every compatible edge has an end that's spoken for, so those that are left conflict.
+  solid.filter(edge => {
+    (a, b) = (edge.a, edge.b)
+    (in_bout.has(a) or in_bout.has(b))
+      and not (spoken_for.has(a) or spoken_for.has(b))
+      and links.covers_a_third(by_slot[a].patch, by_slot[b].patch)
+      and links.covers_a_third(by_slot[b].patch, by_slot[a].patch)
+  })
 }
 
 // Keeps an edge if each of its labels is well covered by the labels that have the other one's name.

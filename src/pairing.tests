@@ -73,6 +73,22 @@ test "a compatible name wins if it overlaps well, and not if it only grazes" {
   expect grouped([song], [label("wren", 0, 2), label("thrush", 1.5, 3)]) == ["0|0", "|1"]
 }
 
+test "a long label doesn't hide a confusion inside it" {
+  chorus = label("bird", 0, 600, :wide)
+  songs = [label("blackbird", 5, 7), label("wren", 20, 22)]
+  expect grouped([chorus, label("song thrush", 5, 7)], songs) == ["0|1", "1|0"]
+
+  // But a song that both named stays theirs, whatever else was marked there.
+  expect grouped([chorus, label("song thrush", 5, 7), label("thrush", 5, 8)], songs)
+    == ["0|1", "1|", "2|0"]
+}
+
+test "chirps stay with their own bout when another bird's lies over it" {
+  chirps = [label("wren", 0, 1), label("wren", 9, 10)]
+  expect grouped([label("blackbird", 0, 10), label("wren", 0, 10)], chirps).sorted()
+    == ["0|", "1|0 1"]
+}
+
 test "empty and identical files" {
   twice = [label("wren", 0, 1), label("wren", 0, 1)]
   expect grouped([], []).is_empty()
@@ -104,7 +120,13 @@ test "a label that the other listener plainly marked too is never missed" (
   alone = found.filter(group => group.first.is_empty()).flat_map(group => group.labels())
   for a in missed.flat_map(group => group.labels()) {
     for b in second.filter(other => tree.are_compatible(a.source, other.source)) {
-      expect not links.is_solid(a.patch, b.patch)
+      // A far shorter label may be explained by another name that was given to just that sound.
+      is_explained = a.patch.time.length() > b.patch.time.length() * 3 and found.any(group => {
+        group.second.has(b)
+          and group.first.any(one => not tree.are_compatible(one.source, b.source))
+      })
+
+      expect is_explained or not links.is_solid(a.patch, b.patch)
       expect not (alone.has(b) and a.patch.overlaps(b.patch))
     }
   }
