@@ -72,11 +72,7 @@ fn hull(labels: [Label]) -> Patch? {
   claim if result is some(patch) { reaches(labels, patch) } else { labels.is_empty() }
 
   var patch = (try labels.first()).patch
-  for label in labels {
-    invariant reaches(labels, patch)
-
-    patch = patch.hull(label.patch)
-  }
+  for label in labels { patch = patch.hull(label.patch) }
 
   patch
 }

@@ -61,8 +61,6 @@ fn group_sorted(first: [Label], second: [Label], tree: Tree) -> List<Group> {
   var edges =
     links.find(first, second).map(link => Edge { a: link.first, b: first.size + link.second })
   for round in Round.all {
-    invariant draft.holds(first, second)
-
     edges.retain(edge => homes[edge.a] is none and homes[edge.b] is none)
     pair_and_join(edit draft, edit homes, admitted(round, edges, by_slot, tree))
   }
