@@ -17,3 +17,44 @@
 4. It doesn't matter whose file comes first: the groups are the same.
 5. A sound that only one of us marked never becomes an agreed label, and is always in a stretch to
    hear again.
+
+## Other rules
+
+### Reading the files
+- The tree may have several top-level categories, blank lines, and comment lines that start with `#`.
+- Names ignore case. A name that's in the tree twice is a mistake, and so is an uneven indent.
+- A labels file is UTF-8, split by commas, tabs or semicolons. Its columns may be in any order or
+  case. Other columns and blank rows are ignored.
+- Numbers use a decimal point, run from 0 to a trillion, and are rounded to six places.
+- A label has to end after it starts, have `high` above `low`, and name a source in the tree.
+- The first mistake stops the command, which names its file and line.
+- Listeners are named after their files, or "first" and "second" if the names would be the same.
+
+### Grouping
+- Labels are only paired if they overlap in both time and pitch. Touching isn't overlapping.
+- A group starts as a pair, and another label only joins by overlapping one of that pair. So a chain
+  of overlaps doesn't become one group.
+- The closest fit in time and pitch is paired first. The very same name doubles a pair's score.
+- Two names are compatible if they're the same, or one is a kind of the other. Otherwise they conflict.
+- An overlap is solid if it's at least half of the shorter label's time and the narrower one's pitch.
+- Labels that are still alone are paired in this order: compatible names with a solid overlap, then
+  conflicting names with a solid overlap, then compatible names with any overlap.
+- Conflicting names are only paired if each label is at least a third covered, in time and in pitch,
+  by the labels with the other name.
+- Conflicting names on much the same short sound are paired before all of those, if the only better
+  home for either is a label over three times as long. So a long "bird" doesn't hide a confusion.
+- A chirp that's less than half inside a bout that's already paired counts as missed.
+
+### Results
+- A group has at most one agreed label. It covers what both listeners' labels span, so it includes
+  the gaps between chirps. Names with no category in common get no agreed label.
+- A group can have several differences. It differs in grouping if either listener has more than one
+  label in it. Timing compares each listener's first start and last end.
+- The confusions table counts groups, not chirps, and keeps who said which name. Conflicting names
+  come before names that are only more or less specific, and then the commonest come first.
+- A sound is worth hearing again if it's missed, kept apart or confused, or if its timing differs and
+  the listeners share less than half of the time that they marked.
+- A stretch has a second's margin on each side, which may run past the end of the recording. Doubts
+  whose margins overlap are gathered, up to 30 seconds, but one long sound is never cut.
+- Stretches with the most doubts come first, and then the longest.
+- The `agreed` table can be read back as a labels file.
