@@ -1,4 +1,5 @@
-import ./samples { Mark, label, labels_of, park }
+import random
+import ./samples { Mark, crowded_labels, label, labels_of, park }
 
 // Writes each group as the positions of its labels in the two lists, such as "0 1|0".
 fn grouped(first: [Label], second: [Label]) -> List<Text> {
@@ -129,5 +130,62 @@ test "a label that the other listener plainly marked too is never missed" (
       expect is_explained or not links.is_solid(a.patch, b.patch)
       expect not (alone.has(b) and a.patch.overlaps(b.patch))
     }
+  }
+}
+
+fn is_far_longer(long: Label, short: Label) -> Bool {
+  long.patch.time.length() > short.patch.time.length() * 3
+}
+
+// Whether one of the other listener's labels has this song's name and could have had it, judging
+// only by the finished groups. The song is the first listener's.
+fn has_willing_namesake(song: Label, found: [Group], tree: Tree) -> Bool {
+  found.any(group => {
+    is_separate = group.labels().any(one => {
+      one.patch.time.overlaps(song.patch.time) and not one.patch.pitch.overlaps(song.patch.pitch)
+    })
+
+    not is_separate and group.second.any(other => {
+      // A confusion only comes first if the namesake is far shorter than the song.
+      is_confused = is_far_longer(song, other)
+        and group.first.any(one => not tree.are_compatible(one.source, other.source))
+      other.source == song.source and links.is_solid(song.patch, other.patch) and not is_confused
+    })
+  })
+}
+
+// Each group has to be a pair and labels that overlap one of that pair, without counting any
+// overlap that would take a song from its namesake.
+fn expect_no_song_taken(found: [Group], tree: Tree) {
+  mirrored = found.map(group => group.mirrored())
+  for group in found.filter(one => one.labels().size > 1) {
+    var fair = List<(Label, Label)>()
+    for a in group.first {
+      for b in group.second {
+        is_taken = (is_far_longer(b, a) and has_willing_namesake(a, found, tree))
+          or (is_far_longer(a, b) and has_willing_namesake(b, mirrored, tree))
+        if a.patch.overlaps(b.patch) and (a.source == b.source or not is_taken) {
+          fair.push((a, b))
+        }
+      }
+    }
+
+    expect fair.any(((a, b)) => {
+      group.first.all(one => fair.has((one, b))) and group.second.all(one => fair.has((a, one)))
+    })
+  }
+}
+
+test "a far longer label never takes a song from its namesake" (ann: List<Mark>, ben: List<Mark>) {
+  expect_no_song_taken(group_labels(labels_of(ann), labels_of(ben), park()), park())
+}
+
+test "a far longer label never takes a song from its namesake in a crowd" (seed: u32) {
+  tree = park()
+  var rng = random.new(seed)
+  for _ in 0..100 {
+    first = crowded_labels(edit rng)
+    second = crowded_labels(edit rng)
+    expect_no_song_taken(group_labels(first, second, tree), tree)
   }
 }

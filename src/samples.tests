@@ -1,4 +1,5 @@
 // Sample data that the tests share.
+import random
 import ./groups { Group }
 import ./labels { Label }
 import ./pairing
@@ -68,4 +69,16 @@ pub fn labels_of(marks: [Mark]) -> List<Label> {
   }
 
   made
+}
+
+// A few labels that crowd together and differ a lot in length, so that songs often lie in bouts.
+pub fn crowded_labels(edit rng: random.Rng) -> List<Label> {
+  names = ["bird", "thrush", "blackbird", "wren"]
+  lengths = [1, 2, 3, 4, 6, 7, 13, 40]
+  List.filled_by(rng.below(7), at => {
+    start = rng.below(8)
+    end = start + lengths[rng.below(lengths.size)]
+    band = Band.all[rng.below(Band.all.size)]
+    Label { ..label(names[rng.below(names.size)], Measure(start), Measure(end), band), line: at }
+  })
 }
