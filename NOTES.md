@@ -7,6 +7,9 @@
   if they mark much the same patch of time and pitch. A coo inside ten minutes of "traffic" is not.
 - **What if one wide label covers two simultaneous sounds in separate pitch ranges?** It can only be
   in one group, so it goes with the closer match. The other sound is "kept apart", not "missed".
+- **Should a label that leaves a song to its namesake be free for an early confusion?** It isn't,
+  since the ticket keeps all else as it was. Say that Ben's "thrush" is Ann's "wren", and lies over
+  a short blackbird that both marked. If Ben's long "bird" takes the wren, the thrush is missed.
 
 ## What must always hold
 1. An agreed label never names a sound more specifically than both of us did, and never sticks out
@@ -17,6 +20,8 @@
 4. It doesn't matter whose file comes first: the groups are the same.
 5. A sound that only one of us marked never becomes an agreed label, and is always in a stretch to
    hear again.
+6. A far longer label of another name never takes a sound away from a label of its own name that
+   could have had it. README.md gives the limits.
 
 ## Other rules
 
@@ -43,6 +48,12 @@
   by the labels with the other name.
 - Conflicting names on much the same short sound are paired before all of those, if the only better
   home for either is a label over three times as long. So a long "bird" doesn't hide a confusion.
+- If no namesake can take a label, because of separate pitch ranges or a confusion that was paired
+  earlier, a far longer label of another name may have it after all. After a confusion, that label
+  competes as usual. After a clash in pitch, it comes after all the other solid, compatible
+  overlaps, and only gets a label that's still alone. One that stays alone is "kept apart".
+- A long label that has left all of its songs to their namesakes can still be paired, in a confusion
+  or by a small overlap, with another label that's alone. Otherwise it's missed.
 - A chirp that's less than half inside a bout that's already paired counts as missed.
 
 ### Results

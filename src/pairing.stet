@@ -53,16 +53,24 @@ table Round {
 // A link's two labels, by their slots in the draft.
 data Edge { a: Size, b: Size }
 
+// Where a label has ended up. Only the pair that started a group can lead others to its slot.
+type Place = alone | paired(home: Size) | joined
+
 fn group_sorted(first: [Label], second: [Label], tree: Tree) -> List<Group> {
   claim is_partition(result, first, second)
 
   by_slot = first + second
-  var draft = Draft.new(first, second), homes = List<Size?>.filled(by_slot.size, none)
+  var draft = Draft.new(first, second), places = List.filled(by_slot.size, Place.alone)
   var edges =
     links.find(first, second).map(link => Edge { a: link.first, b: first.size + link.second })
   for round in Round.all {
-    edges.retain(edge => homes[edge.a] is none and homes[edge.b] is none)
-    pair_and_join(edit draft, edit homes, admitted(round, edges, by_slot, tree))
+    edges.retain(edge => places[edge.a] is :alone and places[edge.b] is :alone)
+    var (ready, held) = hold_back_for_namesakes(admitted(round, edges, by_slot, tree), by_slot)
+    pair_and_join(edit draft, edit places, ready)
+
+    // A label that's still alone was refused by all of its namesakes, so a long label may have it.
+    held.retain(edge => places[edge.shorter(by_slot)] is :alone)
+    pair_and_join(edit draft, edit places, held)
   }
 
   draft.finish()
@@ -89,6 +97,40 @@ fn Edge.is_solid(self, by_slot: [Label]) -> Bool {
   links.is_solid(by_slot[@a].patch, by_slot[@b].patch)
 }
 
+// The slot of the label that lasts less time.
+fn Edge.shorter(self, by_slot: [Label]) -> Size {
+  if by_slot[@a].patch.time.length() < by_slot[@b].patch.time.length() { @a } else { @b }
+}
+
+fn dwarfs(long: Label, short: Label) -> Bool {
+  long.patch.time.length() > short.patch.time.length() * 3
+}
+
+// A label's namesake is one of the other listener's that has the very same name and overlaps it
+// solidly. Returns the edges that can be tried at once, and then those on which a far longer label
+// of another name would take a label from its namesake.
+fn hold_back_for_namesakes(take edges: List<Edge>, by_slot: [Label]) -> (List<Edge>, List<Edge>) {
+  var has_namesake = List.filled(by_slot.size, false)
+  for edge in edges {
+    if by_slot[edge.a].source == by_slot[edge.b].source and edge.is_solid(by_slot) {
+      has_namesake[edge.a] = true
+      has_namesake[edge.b] = true
+    }
+  }
+
+  var held = List<Edge>()
+  edges.retain(edge => {
+    (a, b) = (by_slot[edge.a], by_slot[edge.b])
+    is_held = a.source != b.source
+      and has_namesake[edge.shorter(by_slot)]
+      and (dwarfs(a, b) or dwarfs(b, a))
+    if is_held { held.push(edge) }
+    not is_held
+  })
+
+  (edges, held)
+}
+
 // If one listener marks ten minutes of "bird" and a wren within it, the other's "robin" on that
 // same song is a confusion. Without this round it would join the long label, and the wren look
 // missed.
@@ -96,7 +138,7 @@ fn confused_in_bouts(solid: [Edge], by_slot: [Label], tree: Tree) -> List<Edge> 
   var in_bout = Set<Size>(), spoken_for = Set<Size>()
   for Edge { a, b } in solid.filter(edge => edge.is_compatible(by_slot, tree)) {
     for (slot, other) in [(a, b), (b, a)] {
-      is_dwarfed = by_slot[other].patch.time.length() > by_slot[slot].patch.time.length() * 3
+      is_dwarfed = dwarfs(by_slot[other], by_slot[slot])
       _ = if is_dwarfed { in_bout.add(slot) } else { spoken_for.add(slot) }
     }
   }
@@ -132,26 +174,25 @@ fn well_covered(edges: [Edge], by_slot: [Label]) -> List<Edge> {
   })
 }
 
-// The edges come strongest first. `homes` has the slot that each label has ended up in, or none if
-// it's still alone.
-fn pair_and_join(edit draft: Draft, edit homes: [Size?], edges: [Edge]) {
+// The edges come strongest first.
+fn pair_and_join(edit draft: Draft, edit places: [Place], edges: [Edge]) {
   claim every first: [Label], second: [Label] {
     if (old draft).holds(first, second) { draft.holds(first, second) }
   }
 
   // Pairs come first, so that two birds singing over each other stay two groups.
   for Edge { a, b } in edges {
-    if homes[a] is none and homes[b] is none and draft.merge(b, a) {
-      homes[a] = a
-      homes[b] = a
+    if places[a] is :alone and places[b] is :alone and draft.merge(b, a) {
+      places[a] = :paired(a)
+      places[b] = :paired(a)
     }
   }
 
-  // Every edge now has a paired label on at least one end, and a lone one on the other joins it.
+  // No edge has two lone labels now. If it has one, that joins a paired label on the other end.
   for Edge { a, b } in edges {
-    (lone, partner) = if homes[a] is none { (a, b) } else { (b, a) }
-    if homes[lone] is none and homes[partner] is some(home) and draft.merge(lone, home) {
-      homes[lone] = home
+    (lone, partner) = if places[a] is :alone { (a, b) } else { (b, a) }
+    if places[lone] is :alone and places[partner] is :paired(home) and draft.merge(lone, home) {
+      places[lone] = :joined
     }
   }
 }

@@ -90,6 +90,53 @@ test "chirps stay with their own bout when another bird's lies over it" {
     == ["0|", "1|0 1"]
 }
 
+test "a far longer label leaves a song to its namesake, whatever its own name is" {
+  song = label("thrush", 0, 1)
+  expect grouped([song], [song, label(each("bird", "blackbird", "wren"), 0, 4)]) == ["0|0", "|1"]
+}
+
+test "a far longer label of the same name still joins" {
+  song = label("wren", 0, 1)
+  expect grouped([song], [song, label("wren", 0, 4)]) == ["0|0 1"]
+}
+
+test "a long label may have a song that pitch keeps from its namesake" {
+  songs = [label("wren", 1, 3), label("wren", 1, 3, :low)]
+  second = [label("wren", 1, 3, :wide), label("bird", 0, 30, :low)]
+  expect grouped(songs, second) == ["1|1", "0|0"]
+  expect grouped(songs + [label("pigeon", 20, 25, :low)], second) == ["1 2|1", "0|0"]
+
+  // But not if a second namesake can take it.
+  expect grouped(songs, second + [label("wren", 0, 90, :low)]) == ["|1", "1|2", "0|0"]
+}
+
+test "a song that pitch keeps from its namesake doesn't join by a chain of overlaps" {
+  coo = label("pigeon", 15, 30, :low)
+  first = [label("wren", 1, 3), label("wren", 1, 3, :low), coo]
+  second = [label("wren", 1, 3, :wide), label("bird", 0, 30, :low), coo]
+  expect grouped(first, second) == ["2|1 2", "1|", "0|0"]
+}
+
+test "a long label may have a bout whose namesake was paired in a confusion" {
+  first = [label("wren", 10, 20), label("blackbird", 12, 13)]
+  second = [label("bird", 0, 600), label("wren", 12, 13)]
+  expect grouped(first, second) == ["0|0", "1|1"]
+}
+
+test "a long label that has left a song to its namesake can still be paired with another" {
+  song = label("blackbird", 1, 2)
+  second = [song, label("thrush", 0, 10)]
+  expect grouped([song, label("wren", 0, 10)], second) == ["1|1", "0|0"]
+  expect grouped([song, label("thrush", 9, 20)], second) == ["1|1", "0|0"]
+}
+
+// This is an open question in NOTES.md.
+test "leaving a song to its namesake doesn't free a label for an early confusion" {
+  song = label("blackbird", 1, 2)
+  second = [song, label("thrush", 0, 10), label("bird", 0, 600)]
+  expect grouped([song, label("wren", 0, 10)], second) == ["|1", "1|2", "0|0"]
+}
+
 test "empty and identical files" {
   twice = [label("wren", 0, 1), label("wren", 0, 1)]
   expect grouped([], []).is_empty()
@@ -115,8 +162,9 @@ test "a label that the other listener plainly marked too is never missed" (
   ben: List<Mark>,
 ) {
   tree = park()
+  first = labels_of(ann)
   second = labels_of(ben)
-  found = group_labels(labels_of(ann), second, tree)
+  found = group_labels(first, second, tree)
   missed = found.filter(group => group.second.is_empty() and not group.was_kept_apart)
   alone = found.filter(group => group.first.is_empty()).flat_map(group => group.labels())
   for a in missed.flat_map(group => group.labels()) {
@@ -127,7 +175,12 @@ test "a label that the other listener plainly marked too is never missed" (
           and group.first.any(one => not tree.are_compatible(one.source, b.source))
       })
 
-      expect is_explained or not links.is_solid(a.patch, b.patch)
+      // Or it may have been left to a label of its own name.
+      is_left = is_far_longer(a, b)
+        and a.source != b.source
+        and first.any(one => one.source == b.source and links.is_solid(one.patch, b.patch))
+
+      expect is_explained or is_left or not links.is_solid(a.patch, b.patch)
       expect not (alone.has(b) and a.patch.overlaps(b.patch))
     }
   }
