@@ -69,3 +69,5 @@
   whose margins overlap are gathered, up to 30 seconds, but one long sound is never cut.
 - Stretches with the most doubts come first, and then the longest.
 - The `agreed` table can be read back as a labels file.
+- The tables put a `'` before a name that a spreadsheet would run as a formula, such as `-y`. So in
+  a labels file `'-y` means `-y`, unless only `'-y` is in the tree.

@@ -61,8 +61,14 @@ fn parse_rows(text: Str, tree: Tree) -> List<Label> {
 fn read_label(reader: csv.Reader, tree: Tree) -> Label {
   patch = Patch { time: read_span(reader, :start, :end), pitch: read_span(reader, :low, :high) }
   name = read_cell(reader, :source)
-  source = tree.find(name) else fail error_at(reader, :unknown_source(name))
+  source = find_source(name, tree) else fail error_at(reader, :unknown_source(name))
   Label { patch, source, line: reader.line }
+}
+
+// Our own tables put a ' before a name such as -y, so that a spreadsheet won't run it. That reading
+// has to come first, or a tree with both -y and '-y would give the wrong one back.
+fn find_source(cell: Str, tree: Tree) -> Category? {
+  tree.find(csv.unescape_formula(cell)) else tree.find(cell)
 }
 
 fn read_span(reader: csv.Reader, lower: Column, upper: Column) -> Span {

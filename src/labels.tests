@@ -22,6 +22,11 @@ test "columns are found by name, however a spreadsheet saved them" {
   expect parse(text, park()) == [wren_on_line(2)]
 }
 
+test "a name is found with or without the mark that keeps a spreadsheet from running it" {
+  text = header + ["-y", "'-y", "'=z", "''=z"].map(name => "1,2,3,4,{name}\n").join("")
+  expect parse(text, tree.parse("-y\n'=z")).map(one => Int(one.source)) == [0, 0, 1, 1]
+}
+
 fn refusal(text: Str) -> Text {
   _ = parse(text, park()) catch e { return "{e.line}: {e.problem.message()}" }
   "accepted"
