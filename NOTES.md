@@ -40,12 +40,14 @@
 - A group starts as a pair, and another label only joins by overlapping one of that pair. So a chain
   of overlaps doesn't become one group.
 - The closest fit in time and pitch is paired first. The very same name doubles a pair's score.
+  An exact tie goes to the earlier label, looking first at the listener whose labels begin earlier.
 - Two names are compatible if they're the same, or one is a kind of the other. Otherwise they conflict.
 - An overlap is solid if it's at least half of the shorter label's time and the narrower one's pitch.
 - Labels that are still alone are paired in this order: compatible names with a solid overlap, then
-  conflicting names with a solid overlap, then compatible names with any overlap.
+  conflicting names with a solid overlap, then compatible names with any overlap. Each round makes
+  all of its pairs before any label joins one.
 - Conflicting names are only paired if each label is at least a third covered, in time and in pitch,
-  by the labels with the other name.
+  by the labels with the other name. The gaps between those count as covered.
 - Conflicting names on much the same short sound are paired before all of those, if the only better
   home for either is a label over three times as long. So a long "bird" doesn't hide a confusion.
 - If no namesake can take a label, because of separate pitch ranges or a confusion that was paired

@@ -1,5 +1,6 @@
 import random
-import ./samples { Mark, crowded_labels, label, labels_of, park }
+import ./plain_pairing { PlainGroup, plain_groups }
+import ./samples { FewMarks, Mark, crowded_labels, label, labels_of, park, ragged_labels }
 
 // Writes each group as the positions of its labels in the two lists, such as "0 1|0".
 fn grouped(first: [Label], second: [Label]) -> List<Text> {
@@ -240,5 +241,31 @@ test "a far longer label never takes a song from its namesake in a crowd" (seed:
     first = crowded_labels(edit rng)
     second = crowded_labels(edit rng)
     expect_no_song_taken(group_labels(first, second, tree), tree)
+  }
+}
+
+fn expect_plain_groups(first: [Label], second: [Label], tree: Tree) {
+  found = group_labels(first, second, tree)
+  as_plain = found.map(group => PlainGroup {
+    first: group.first.sorted(),
+    second: group.second.sorted(),
+    was_kept_apart: group.was_kept_apart,
+  })
+
+  expect as_plain.sorted() == plain_groups(first, second, tree).sorted()
+  expect found.map(group => group.extent().time.low).is_sorted()
+}
+
+test "the groups are a plain model's" (ann: FewMarks, ben: FewMarks) {
+  expect_plain_groups(labels_of(ann), labels_of(ben), park())
+  expect_plain_groups(labels_of(ann), labels_of(ann), park())
+}
+
+test "the groups are a plain model's in a crowd" (seed: u32) {
+  tree = park()
+  var rng = random.new(seed)
+  for _ in 0..50 {
+    expect_plain_groups(crowded_labels(edit rng), crowded_labels(edit rng), tree)
+    expect_plain_groups(ragged_labels(edit rng), ragged_labels(edit rng), tree)
   }
 }

@@ -56,6 +56,9 @@ pub type Step = Int where 0 <= it <= 7
 // A label on a coarse grid, so that generated ones often overlap, touch and tie.
 pub data Mark { name: Name, start: Step, length: Step, bottom: Step, width: Step }
 
+// Few enough for a slow model to keep up.
+pub type FewMarks = List<Mark> where it.size <= 20
+
 pub fn labels_of(marks: [Mark]) -> List<Label> {
   var made = List<Label>()
   for at, mark in marks {
@@ -80,5 +83,17 @@ pub fn crowded_labels(edit rng: random.Rng) -> List<Label> {
     end = start + lengths[rng.below(lengths.size)]
     band = Band.all[rng.below(Band.all.size)]
     Label { ..label(names[rng.below(names.size)], Measure(start), Measure(end), band), line: at }
+  })
+}
+
+// Like those, but with every name, and with pitch ranges that overlap by any amount.
+pub fn ragged_labels(edit rng: random.Rng) -> List<Label> {
+  lengths = [1, 2, 3, 4, 5, 6, 9, 10, 19]
+  categories = outline.lines().size
+  List.filled_by(rng.below(10), at => {
+    (start, bottom) = (rng.below(12), rng.below(5))
+    time = Span { low: Measure(start), high: Measure(start + lengths[rng.below(lengths.size)]) }
+    pitch = Span { low: Measure(bottom), high: Measure(bottom + 1 + rng.below(7)) }
+    Label { patch: Patch { time, pitch }, source: rng.below(categories), line: at }
   })
 }
