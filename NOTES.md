@@ -64,7 +64,8 @@
 - A group can have several differences. It differs in grouping if either listener has more than one
   label in it. Timing compares each listener's first start and last end.
 - The confusions table counts groups, not chirps, and keeps who said which name. Conflicting names
-  come before names that are only more or less specific, and then the commonest come first.
+  come before names that are only more or less specific, and then the commonest come first. Ties
+  follow the first listener's name down the tree, so exchanging the files can reorder them.
 - A sound is worth hearing again if it's missed, kept apart or confused, or if its timing differs and
   the listeners share less than half of the time that they marked.
 - A stretch has a second's margin on each side, which may run past the end of the recording. Doubts

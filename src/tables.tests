@@ -1,5 +1,7 @@
+import random
 import ./labels { Label }
-import ./samples { label }
+import ./samples { FewMarks, crowded_labels, label, labels_of, park, ragged_labels }
+import ./spans { Measure, Span }
 import ./tree { Tree }
 
 fn review_of(ann: [Label], ben: [Label], categories: Tree) -> Review {
@@ -31,5 +33,86 @@ test "the agreed table reads back whatever signs the names have" (drawn: List<Li
 
 test "the agreed table reads back to the last decimal place" {
   marked = [label("wren", each(0, 0.000001, 999_999_999_999.999999), spans.max_measure)]
-  expect_agreed_reads_back(review_of(marked, marked, samples.park()))
+  expect_agreed_reads_back(review_of(marked, marked, park()))
+}
+
+// A table's rows as a reader of the output gets them, without the header.
+fn printed(table: Table, review: Review) -> List<Row> {
+  copy csv.rows(to_csv(table, review), ',')[1..]
+}
+
+// Turns "wren (ann) or thrush (ben) x2" into "thrush (ben) or wren (ann) x2".
+fn exchanged_reason(reason: Str) -> Text {
+  (first, some(rest)) = reason.cut_text(" or ") else return reason
+  (second, count) = rest.cut(')')
+  "{second}) or {first}{count else ""}"
+}
+
+fn expect_exchange_changes_only_the_order(ann: [Label], ben: [Label], categories: Tree) {
+  review = review_of(ann, ben, categories)
+  exchanged = Review { ..review_of(ben, ann, categories), first_name: "ben", second_name: "ann" }
+  expect to_csv(:agreed, exchanged) == to_csv(:agreed, review)
+  expect printed(:groups, exchanged)
+    == printed(:groups, review).sorted_by(row => (number(row[0]), row[1] == "ann"))
+
+  confusions = printed(:confusions, review)
+  swapped: List<Row> = printed(:confusions, exchanged).map(row => [row[1], row[0], row[2], row[3]])
+  expect swapped.sorted() == confusions.sorted()
+  expect swapped.map(row => (row[2], row[3])) == confusions.map(row => (row[2], row[3]))
+
+  var expected = printed(:stretches, review)
+  for edit row in expected {
+    row[3] = row[3].split_text(", ").map(exchanged_reason).join(", ")
+  }
+
+  expect printed(:stretches, exchanged) == expected
+}
+
+fn number(cell: Str) -> F64 { cell.to_float() else panic("this column has numbers") }
+
+test "exchanging the files changes only the order in the tables" (ann: FewMarks, ben: FewMarks) {
+  expect_exchange_changes_only_the_order(labels_of(ann), labels_of(ben), park())
+}
+
+test "exchanging the files changes only the order in a crowd's tables" (seed: u32) {
+  var rng = random.new(seed)
+  expect_exchange_changes_only_the_order(morning(edit rng), morning(edit rng), park())
+}
+
+// Several crowds, far enough apart to make more than one stretch.
+fn morning(edit rng: random.Rng) -> List<Label> {
+  var made = List<Label>()
+  for _ in 0..6 {
+    delay = Measure(rng.below(6) * 25)
+    for one in if rng.below(2) == 0 { crowded_labels(edit rng) } else { ragged_labels(edit rng) } {
+      time = Span { low: one.patch.time.low + delay, high: one.patch.time.high + delay }
+      made.push(Label { ..one, patch: Patch { ..one.patch, time }, line: made.size + 2 })
+    }
+  }
+
+  made
+}
+
+test "the groups table has each label once, as its listener wrote it" (seed: u32) {
+  var rng = random.new(seed)
+  (ann, ben) = (morning(edit rng), morning(edit rng))
+  rows = printed(:groups, review_of(ann, ben, park())).sorted_by(row => number(row[2]))
+  for (listener, marked) in [("ann", ann), ("ben", ben)] {
+    lines = rows.filter(row => row[1] == listener).map(row => row[3..8].join(","))
+    expect labels.parse("start,end,low,high,source\n{lines.join("\n")}", park()) == marked
+  }
+}
+
+test "a group with one row is in a printed stretch, and not in the agreed table" (seed: u32) {
+  var rng = random.new(seed)
+  review = review_of(morning(edit rng), morning(edit rng), park())
+  (agreed, to_hear) = (printed(:agreed, review), printed(:stretches, review))
+  rows = printed(:groups, review)
+  for group in rows.chunks_by(row => row[0]) {
+    row = group[0]
+    expect (group.size == 1) == (row[8] is "missed" | "kept apart")
+    if group.size > 1 { continue }
+    expect not agreed.any(one => one[5] == row[0])
+    expect to_hear.any(one => number(one[0]) <= number(row[3]) and number(row[4]) <= number(one[1]))
+  }
 }
