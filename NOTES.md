@@ -10,6 +10,9 @@
 - **Should a label that leaves a song to its namesake be free for an early confusion?** It isn't,
   since the ticket keeps all else as it was. Say that Ben's "thrush" is Ann's "wren", and lies over
   a short blackbird that both marked. If Ben's long "bird" takes the wren, the thrush is missed.
+- **Should two chirps be confused if each lies in a bout of its own name?** They are, since an early
+  confusion comes before any far longer label. Say that Ann marks a wren's chirps and a blackbird's
+  bout, and Ben the reverse, in one pitch range. Two chirps that coincide become a confusion.
 
 ## What must always hold
 1. An agreed label never names a sound more specifically than both of us did, and never sticks out

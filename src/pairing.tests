@@ -138,6 +138,13 @@ test "leaving a song to its namesake doesn't free a label for an early confusion
   expect grouped([song, label("wren", 0, 10)], second) == ["|1", "1|2", "0|0"]
 }
 
+// So is this.
+test "two birds' chirps on one patch are confused, though each has a bout of its own name" {
+  first = [label("blackbird", 0, 10), label("wren", 0, 1), label("wren", 4, 5)]
+  second = [label("wren", 0, 9), label("blackbird", 4, 5), label("blackbird", 9, 10)]
+  expect grouped(first, second) == ["1|0", "0|2", "2|1"]
+}
+
 test "empty and identical files" {
   twice = [label("wren", 0, 1), label("wren", 0, 1)]
   expect grouped([], []).is_empty()

@@ -1,8 +1,9 @@
 #!/usr/bin/env python3
-"""Runs $PROGRAM on a day-long chorus of 50,000 sounds with known differences planted in it.
+"""Runs $PROGRAM on two day-long choruses of 50,000 sounds, with known differences planted in them.
 
-Three birds sing over each other, each in its own pitch range. The program has to find exactly the
-planted groups, names and differences, whichever file comes first.
+Three birds sing over each other: first each in its own pitch range, and then all in the same one.
+The program has to find exactly the planted groups, names and differences, whichever file comes
+first.
 """
 import collections
 import csv
@@ -13,19 +14,72 @@ import subprocess
 TREE = "bird\n" + "".join(f"  family {n}\n    common {n}\n    rare {n}\n" for n in range(3))
 KINDS = ["", "missed", "confusion", "specificity", "grouping", "timing"]
 
+# Each bird sings once in a bar of five seconds. `lines` has each label's listener and line.
+Sound = collections.namedtuple("Sound", "bar at lines kind agreed")
 
-def marks(kind, at, band):
+
+def marks(kind, at, bird):
     """Returns each listener's (start, end, source) for one sound, and the name they agree on."""
-    name, family = f"common {band}", f"family {band}"
+    name, family = f"common {bird}", f"family {bird}"
     other, agreed = {
         "": ([(at + 0.1, at + 3.1, name)], name),
         "missed": ([], None),
-        "confusion": ([(at, at + 3, f"rare {band}")], family),
+        "confusion": ([(at, at + 3, f"rare {bird}")], family),
         "specificity": ([(at, at + 3, family)], family),
         "grouping": ([(at + n * 0.7, at + n * 0.7 + 0.2, name) for n in range(5)], name),
         "timing": ([(at + 1, at + 4, name)], name),
     }[kind]
     return [[(at, at + 3, name)], other], agreed
+
+
+def plant(shares_pitch):
+    """Writes the three files, and returns the sounds that are in them."""
+    rng = random.Random(1)
+    files = {"ann": ["start,end,low,high,source"], "ben": ["start,end,low,high,source"]}
+    sounds = []
+    for sound in rng.sample(range(50_000), 50_000):
+        bar, bird = divmod(sound, 3)
+        kind, at = rng.choice(KINDS), bar * 5 + rng.random()
+        sides, agreed = marks(kind, at, bird)
+        if shares_pitch and kind in ("missed", "grouping"):
+            # The listeners take turns by bar. Two birds' lone songs or chirps on much the same
+            # patch, one from each listener, would be a confusion, as src/pairing.tests shows.
+            if bar % 2:
+                sides.reverse()
+        else:
+            rng.shuffle(sides)
+        low = 0 if shares_pitch else bird * 3000
+        lines = []
+        for listener, side in zip(files, sides):
+            for start, end, source in side:
+                files[listener].append(f"{start},{end},{low},{low + 3000},{source}")
+                lines.append((listener, len(files[listener])))
+        sounds.append(Sound(bar, at, lines, kind, agreed))
+
+    for name, text in [("tree", TREE)] + [(name, "\n".join(rows)) for name, rows in files.items()]:
+        with open(name, "w") as file:
+            file.write(text)
+    return sounds
+
+
+def join_missed_to_confusions(sounds):
+    """In one pitch range, a song that one listener missed joins the nearest confusion over it."""
+    confusions = collections.defaultdict(list)
+    for n, sound in enumerate(sounds):
+        if sound.kind == "confusion":
+            confusions[sound.bar].append(n)
+
+    groups = dict(enumerate(sounds))
+    for n, sound in enumerate(sounds):
+        if sound.kind == "missed" and confusions[sound.bar]:
+            offset, nearest = min((abs(sounds[m].at - sound.at), m) for m in confusions[sound.bar])
+            home = groups[nearest]
+            timing = ", timing" if offset > 0.25 or "timing" in home.kind else ""
+            groups[nearest] = home._replace(
+                lines=home.lines + sound.lines, kind="confusion, grouping" + timing, agreed="bird"
+            )
+            del groups[n]
+    return list(groups.values())
 
 
 def run(table, first, second):
@@ -42,31 +96,18 @@ def found_groups(first, second):
     return sorted((sorted(lines), kind, agreed.get(n)) for (n, kind), lines in members.items())
 
 
-rng = random.Random(1)
-files = {"ann": ["start,end,low,high,source"], "ben": ["start,end,low,high,source"]}
-planted = []
-for sound in rng.sample(range(50_000), 50_000):
-    kind, band = rng.choice(KINDS), sound % 3
-    sides, agreed = marks(kind, sound // 3 * 5 + rng.random(), band)
-    rng.shuffle(sides)
-    lines = []
-    for listener, side in zip(files, sides):
-        for start, end, source in side:
-            files[listener].append(f"{start},{end},{band * 3000},{band * 3000 + 3000},{source}")
-            lines.append((listener, len(files[listener])))
-    planted.append((sorted(lines), kind, agreed))
+for shares_pitch in [False, True]:
+    sounds = plant(shares_pitch)
+    groups = join_missed_to_confusions(sounds) if shares_pitch else sounds
+    planted = sorted((sorted(group.lines), group.kind, group.agreed) for group in groups)
+    assert found_groups("ann", "ben") == planted
+    assert found_groups("ben", "ann") == planted
 
-for name, text in [("tree", TREE)] + [(name, "\n".join(rows)) for name, rows in files.items()]:
-    with open(name, "w") as file:
-        file.write(text)
+    # Each song that joined a confusion adds a pair of names to it.
+    counts = collections.Counter(group.kind.split(",")[0] for group in groups)
+    confused = sum(int(row["sounds"]) for row in run("confusions", "ann", "ben"))
+    assert confused == counts["confusion"] + counts["specificity"] + len(sounds) - len(groups)
 
-assert found_groups("ann", "ben") == sorted(planted)
-assert found_groups("ben", "ann") == sorted(planted)
-
-counts = collections.Counter(kind for _, kind, _ in planted)
-confused = sum(int(row["sounds"]) for row in run("confusions", "ann", "ben"))
-assert confused == counts["confusion"] + counts["specificity"]
-
-stretches = run("stretches", "ann", "ben")
-assert sum(int(row["doubts"]) for row in stretches) == counts["missed"] + counts["confusion"]
-assert all(float(row["end"]) - float(row["start"]) <= 30 for row in stretches)
+    stretches = run("stretches", "ann", "ben")
+    assert sum(int(row["doubts"]) for row in stretches) == counts["missed"] + counts["confusion"]
+    assert all(float(row["end"]) - float(row["start"]) <= 30 for row in stretches)
