@@ -29,13 +29,34 @@ pub data Finding {
   name_pairs: List<NamePair>,
 }
 
+// A sound that only one listener marked has no agreed label, and is either missed or kept apart. No
+// other sound is called that.
+spec fn Finding.tells_lone_sounds_apart(self) -> Bool {
+  if @group.is_one_sided() {
+    @agreed is none and (@differences == [:missed] or @differences == [:kept_apart])
+  } else {
+    not @differences.has(:missed) and not @differences.has(:kept_apart)
+  }
+}
+
 // Returns a finding for each group, in order of time. Starts or ends that are no more than
 // `tolerance` seconds apart count as the same.
 pub fn reconcile(first: [Label], second: [Label], tree: Tree, tolerance: Measure) -> List<Finding> {
+  // What's proved of the groups holds for the findings, which neither add to them nor drop any.
+  claim result.map(finding => finding.group) == pairing.group_labels(first, second, tree)
+  claim every finding in result {
+    finding.agreed == agreement.agreed_label(finding.group, tree)
+  }
+
+  claim every finding in result { finding.tells_lone_sounds_apart() }
+
   pairing.group_labels(first, second, tree).map(group => examine(group, tree, tolerance))
 }
 
 fn examine(group: Group, tree: Tree, tolerance: Measure) -> Finding {
+  claim result.group == group and result.agreed == agreement.agreed_label(group, tree)
+  claim result.tells_lone_sounds_apart()
+
   name_pairs = find_name_pairs(group)
   Finding {
     group,

@@ -1,7 +1,7 @@
 // Groups of labels, and the only way to merge them. The pairing module decides which merges to try.
 // Whatever it tries, this one never loses a label or mixes two separate sounds.
 import ./labels { Label }
-import ./spans { Patch }
+import ./spans { Patch, Span }
 
 // The labels that each listener gave to one sound.
 pub type Group {
@@ -54,8 +54,23 @@ pub fn Group.mirrored(self) -> Group { Group { ..self, first: @second, second: @
 
 pub fn Group.labels(self) -> List<Label> { @first + @second }
 
+// Only one listener marked the sound.
+pub spec fn Group.is_one_sided(self) -> Bool { @first.is_empty() or @second.is_empty() }
+
+pub spec fn Group.is_during(self, time: Span) -> Bool {
+  are_during(@first, time) and are_during(@second, time)
+}
+
+spec fn are_during(labels: [Label], time: Span) -> Bool {
+  labels.all(label => time.low <= label.patch.time.low and label.patch.time.high <= time.high)
+}
+
 // The smallest patch that holds all of the group's labels.
-pub fn Group.extent(self) -> Patch { hull(@labels()) else panic("a group has a label") }
+pub fn Group.extent(self) -> Patch {
+  claim @is_during(result.time)
+
+  hull(@labels()) else panic("a group has a label")
+}
 
 // The same for each listener's labels, or none if only one listener marked the sound.
 pub fn Group.extents(self) -> (Patch, Patch)? { (try hull(@first), try hull(@second)) }
@@ -70,6 +85,7 @@ pub spec fn reaches(labels: [Label], patch: Patch) -> Bool {
 
 fn hull(labels: [Label]) -> Patch? {
   claim if result is some(patch) { reaches(labels, patch) } else { labels.is_empty() }
+  claim if result is some(patch) { are_during(labels, patch.time) }
 
   var patch = (try labels.first()).patch
   for label in labels { patch = patch.hull(label.patch) }

@@ -11,6 +11,11 @@ const max_gathered: Measure = 30
 
 pub data Stretch { time: Span, doubts: List<Finding> }
 
+// The stretch lists this doubt, and lasts through all of its labels.
+pub spec fn Stretch.plays(self, doubt: Finding) -> Bool {
+  @doubts.has(doubt) and doubt.group.is_during(@time)
+}
+
 // Whether only listening again can settle it. A vaguer name or a different grouping is a matter of
 // habit, and so is timing, unless the listeners share less than half of the time that they marked.
 pub fn is_in_doubt(finding: Finding) -> Bool {
@@ -23,8 +28,24 @@ pub fn is_in_doubt(finding: Finding) -> Bool {
 // Returns stretches that hold every doubt, those with the most doubts first. The findings have to
 // be in order of time.
 pub fn to_hear_again(findings: [Finding]) -> List<Stretch> {
+  // A sound that only one listener marked is always in a stretch, from its start to its end.
+  claim every finding in findings {
+    if finding.group.is_one_sided() { result.any(stretch => stretch.plays(finding)) }
+  }
+
+  // So is one that they gave conflicting names.
+  claim every finding in findings {
+    if finding.differences.has(:confusion) { result.any(stretch => stretch.plays(finding)) }
+  }
+
   var found = List<Stretch>()
-  for finding in findings {
+  for at, finding in findings {
+    invariant every done in findings[..at] {
+      if done.group.is_one_sided() or done.differences.has(:confusion) {
+        found.any(stretch => stretch.plays(done))
+      }
+    }
+
     if not is_in_doubt(finding) { continue }
 
     time = with_margin(finding.group.extent().time)
