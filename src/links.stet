@@ -6,18 +6,62 @@ import ./spans { Patch, Span }
 // alike its labels are.
 pub data Link { first: Size, second: Size, strength: F64 }
 
-// Links every two labels that overlap, strongest first. Both lists have to be in order of time.
+pub spec fn in_time_order(labels: [Label]) -> Bool {
+  every j in 0..labels.size {
+    every i in 0..j { labels[i].patch.time.low <= labels[j].patch.time.low }
+  }
+}
+
+pub spec fn has_link(links: [Link], i: Int, j: Int) -> Bool {
+  links.any(link => link.first == i and link.second == j)
+}
+
+spec fn all_overlap(links: [Link], first: [Label], second: [Label]) -> Bool {
+  every link in links {
+    link.first < first.size
+      and link.second < second.size
+      and first[link.first].patch.meets(second[link.second].patch)
+  }
+}
+
+// Links every two labels that overlap, and no others, strongest first.
 pub fn find(first: [Label], second: [Label]) -> List<Link> {
+  proved require in_time_order(first) and in_time_order(second)
+  claim all_overlap(result, first, second)
+  claim every i, a in first {
+    every j, b in second {
+      if a.patch.meets(b.patch) { has_link(result, i, j) }
+    }
+  }
+
   var links = List<Link>()
 
   // Each pair is found from the label that starts earlier, or from the first listener's in a tie.
   for i, label in first {
+    invariant all_overlap(links, first, second)
+    invariant every done in 0..i {
+      every j, b in second {
+        if first[done].patch.meets(b.patch) and first[done].patch.time.low <= b.patch.time.low {
+          has_link(links, done, j)
+        }
+      }
+    }
+
     from = second.partition_point(other => other.patch.time.low < label.patch.time.low)
     to = second.partition_point(other => other.patch.time.low < label.patch.time.high)
     for j in from..to { add_if_overlapping(edit links, first, second, i, j) }
   }
 
   for j, label in second {
+    invariant all_overlap(links, first, second)
+    invariant every i, a in first {
+      every at, b in second {
+        if a.patch.meets(b.patch) and (at < j or a.patch.time.low <= b.patch.time.low) {
+          has_link(links, i, at)
+        }
+      }
+    }
+
     from = first.partition_point(other => other.patch.time.low <= label.patch.time.low)
     to = first.partition_point(other => other.patch.time.low < label.patch.time.high)
     for i in from..to { add_if_overlapping(edit links, first, second, i, j) }
@@ -28,6 +72,12 @@ pub fn find(first: [Label], second: [Label]) -> List<Link> {
 }
 
 fn add_if_overlapping(edit links: List<Link>, first: [Label], second: [Label], i: Size, j: Size) {
+  claim if all_overlap(old links, first, second) { all_overlap(links, first, second) }
+  claim if first[i].patch.meets(second[j].patch) { has_link(links, i, j) }
+  claim every a: Size, b: Size {
+    if has_link(old links, a, b) { has_link(links, a, b) }
+  }
+
   a = first[i]
   b = second[j]
   shared = a.patch.shared(b.patch) else return

@@ -57,6 +57,7 @@ data Edge { a: Size, b: Size }
 type Place = alone | paired(home: Size) | joined
 
 fn group_sorted(first: [Label], second: [Label], tree: Tree) -> List<Group> {
+  proved require links.in_time_order(first) and links.in_time_order(second)
   claim is_partition(result, first, second)
 
   by_slot = first + second

@@ -43,6 +43,12 @@ pub fn Patch.overlaps(self, other: Patch) -> Bool {
   @time.overlaps(other.time) and @pitch.overlaps(other.pitch)
 }
 
+// What the claims mean by an overlap: the two have some time in common, and some pitch.
+pub spec fn Patch.meets(self, other: Patch) -> Bool {
+  max(@time.low, other.time.low) < min(@time.high, other.time.high)
+    and max(@pitch.low, other.pitch.low) < min(@pitch.high, other.pitch.high)
+}
+
 pub fn Patch.shared(self, other: Patch) -> Patch? {
   Patch { time: try @time.shared(other.time), pitch: try @pitch.shared(other.pitch) }
 }
