@@ -1,8 +1,6 @@
 // Decides which labels are about the same sound.
-//
-// Taking every chain of overlaps as a group would turn a dawn chorus into one. So each group starts
-// as a pair, and another label can only join by overlapping one of that pair.
-import ./groups { Draft, Group, is_partition }
+import ./board { Board, Edge }
+import ./groups { Group, is_partition }
 import ./labels { Label }
 import ./links
 import ./spans { Patch }
@@ -50,57 +48,58 @@ table Round {
   grazing   // The names are compatible, and the labels overlap at all.
 }
 
-// A link's two labels, by their slots in the draft.
-data Edge { a: Size, b: Size }
-
-// Where a label has ended up. Only the pair that started a group can lead others to its slot.
-type Place = alone | paired(home: Size) | joined
-
 fn group_sorted(first: [Label], second: [Label], tree: Tree) -> List<Group> {
   proved require links.in_time_order(first) and links.in_time_order(second)
   claim is_partition(result, first, second)
 
-  by_slot = first + second
-  var draft = Draft.new(first, second), places = List.filled(by_slot.size, Place.alone)
+  var board = Board.new(first, second)
   var edges =
     links.find(first, second).map(link => Edge { a: link.first, b: first.size + link.second })
   for round in Round.all {
-    edges.retain(edge => places[edge.a] is :alone and places[edge.b] is :alone)
-    var (ready, held) = hold_back_for_namesakes(admitted(round, edges, by_slot, tree), by_slot)
-    pair_and_join(edit draft, edit places, ready)
-
-    // A label that's still alone was refused by all of its namesakes, so a long label may have it.
-    held.retain(edge => places[edge.shorter(by_slot)] is :alone)
-    pair_and_join(edit draft, edit places, held)
+    edges.retain(edge => board.is_alone(edge.a) and board.is_alone(edge.b))
+    play(edit board, admitted(round, edges, board.by_slot, tree))
   }
 
-  draft.finish()
+  board.finish()
+}
+
+fn play(edit board: Board, take edges: List<Edge>) {
+  var (ready, held) = hold_back_for_namesakes(edges, board.by_slot)
+  board.pair_and_join(ready)
+
+  // A label that's still alone was refused by all of its namesakes, so a long label may have it.
+  held.retain(edge => board.is_alone(shorter(edge, board.by_slot)))
+  board.pair_and_join(held)
 }
 
 fn admitted(round: Round, edges: [Edge], by_slot: [Label], tree: Tree) -> List<Edge> {
   match round {
-    :in_bout => confused_in_bouts(edges.filter(edge => edge.is_solid(by_slot)), by_slot, tree)
-    :solid => edges.filter(edge => edge.is_compatible(by_slot, tree) and edge.is_solid(by_slot))
+    :in_bout => confused_in_bouts(edges.filter(edge => is_solid(edge, by_slot)), by_slot, tree)
+    :solid => edges.filter(edge => is_compatible(edge, by_slot, tree) and is_solid(edge, by_slot))
     :confused => {
       conflicts =
-        edges.filter(edge => not edge.is_compatible(by_slot, tree) and edge.is_solid(by_slot))
+        edges.filter(edge => not is_compatible(edge, by_slot, tree) and is_solid(edge, by_slot))
       well_covered(conflicts, by_slot)
     }
-    :grazing => edges.filter(edge => edge.is_compatible(by_slot, tree))
+    :grazing => edges.filter(edge => is_compatible(edge, by_slot, tree))
   }
 }
 
-fn Edge.is_compatible(self, by_slot: [Label], tree: Tree) -> Bool {
-  tree.are_compatible(by_slot[@a].source, by_slot[@b].source)
+fn is_compatible(edge: Edge, by_slot: [Label], tree: Tree) -> Bool {
+  tree.are_compatible(by_slot[edge.a].source, by_slot[edge.b].source)
 }
 
-fn Edge.is_solid(self, by_slot: [Label]) -> Bool {
-  links.is_solid(by_slot[@a].patch, by_slot[@b].patch)
+fn is_solid(edge: Edge, by_slot: [Label]) -> Bool {
+  links.is_solid(by_slot[edge.a].patch, by_slot[edge.b].patch)
 }
 
 // The slot of the label that lasts less time.
-fn Edge.shorter(self, by_slot: [Label]) -> Size {
-  if by_slot[@a].patch.time.length() < by_slot[@b].patch.time.length() { @a } else { @b }
+fn shorter(edge: Edge, by_slot: [Label]) -> Size {
+  if by_slot[edge.a].patch.time.length() < by_slot[edge.b].patch.time.length() {
+    edge.a
+  } else {
+    edge.b
+  }
 }
 
 fn dwarfs(long: Label, short: Label) -> Bool {
@@ -113,7 +112,7 @@ fn dwarfs(long: Label, short: Label) -> Bool {
 fn hold_back_for_namesakes(take edges: List<Edge>, by_slot: [Label]) -> (List<Edge>, List<Edge>) {
   var has_namesake = List.filled(by_slot.size, false)
   for edge in edges {
-    if by_slot[edge.a].source == by_slot[edge.b].source and edge.is_solid(by_slot) {
+    if by_slot[edge.a].source == by_slot[edge.b].source and is_solid(edge, by_slot) {
       has_namesake[edge.a] = true
       has_namesake[edge.b] = true
     }
@@ -123,7 +122,7 @@ fn hold_back_for_namesakes(take edges: List<Edge>, by_slot: [Label]) -> (List<Ed
   edges.retain(edge => {
     (a, b) = (by_slot[edge.a], by_slot[edge.b])
     is_held = a.source != b.source
-      and has_namesake[edge.shorter(by_slot)]
+      and has_namesake[shorter(edge, by_slot)]
       and (dwarfs(a, b) or dwarfs(b, a))
     if is_held { held.push(edge) }
     not is_held
@@ -137,7 +136,7 @@ fn hold_back_for_namesakes(take edges: List<Edge>, by_slot: [Label]) -> (List<Ed
 // missed.
 fn confused_in_bouts(solid: [Edge], by_slot: [Label], tree: Tree) -> List<Edge> {
   var in_bout = Set<Size>(), spoken_for = Set<Size>()
-  for Edge { a, b } in solid.filter(edge => edge.is_compatible(by_slot, tree)) {
+  for Edge { a, b } in solid.filter(edge => is_compatible(edge, by_slot, tree)) {
     for (slot, other) in [(a, b), (b, a)] {
       is_dwarfed = dwarfs(by_slot[other], by_slot[slot])
       _ = if is_dwarfed { in_bout.add(slot) } else { spoken_for.add(slot) }
@@ -173,27 +172,4 @@ fn well_covered(edges: [Edge], by_slot: [Label]) -> List<Edge> {
   edges.filter(edge => {
     covered.has((edge.a, by_slot[edge.b].source)) and covered.has((edge.b, by_slot[edge.a].source))
   })
-}
-
-// The edges come strongest first.
-fn pair_and_join(edit draft: Draft, edit places: [Place], edges: [Edge]) {
-  claim every first: [Label], second: [Label] {
-    if (old draft).holds(first, second) { draft.holds(first, second) }
-  }
-
-  // Pairs come first, so that two birds singing over each other stay two groups.
-  for Edge { a, b } in edges {
-    if places[a] is :alone and places[b] is :alone and draft.merge(b, a) {
-      places[a] = :paired(a)
-      places[b] = :paired(a)
-    }
-  }
-
-  // No edge has two lone labels now. If it has one, that joins a paired label on the other end.
-  for Edge { a, b } in edges {
-    (lone, partner) = if places[a] is :alone { (a, b) } else { (b, a) }
-    if places[lone] is :alone and places[partner] is :paired(home) and draft.merge(lone, home) {
-      places[lone] = :joined
-    }
-  }
 }
