@@ -31,6 +31,10 @@ pub fn agreed_label(group: Group, tree: Tree) -> Agreed? {
     reaches(group.first, agreed.patch) and reaches(group.second, agreed.patch)
   }
 
+  // The two sides always overlap, so neither panic below can happen. A category that's not from
+  // this tree would be the caller's bug.
+  claim never panics except [Tree.common]
+
   source =
     try tree.common(try common_source(group.first, tree), try common_source(group.second, tree))
   (first, second) = group.extents() else panic("both listeners named a source")

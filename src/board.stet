@@ -18,6 +18,24 @@ pub type Board {
 }
   claim @first_count <= @by_slot.size and @pairs.size == @by_slot.size
   claim @draft.holds(@by_slot[..@first_count], @by_slot[@first_count..])
+  // A pair stays in the group that it started.
+  claim every place in @pairs {
+    if place is some(pair) {
+      @is_edge(pair) and @pairs[pair.a] == pair and @pairs[pair.b] == pair
+    }
+  }
+  // The draft has each label where `pairs` says.
+  claim every slot, label in @by_slot { @draft.has(@home(slot), label, slot < @first_count) }
+
+pub spec fn Board.is_edge(self, edge: Edge) -> Bool {
+  edge.a < @first_count <= edge.b < @by_slot.size
+    and @by_slot[edge.a].patch.meets(@by_slot[edge.b].patch)
+}
+
+// The slot of the draft that has this label's group.
+pub spec fn Board.home(self, slot: Int) -> Int {
+  if 0 <= slot < @pairs.size and @pairs[slot] is some(pair) { pair.a } else { slot }
+}
 
 pub fn Board.new(first: [Label], second: [Label]) -> Board {
   claim result.by_slot == first + second and result.first_count == first.size
@@ -34,6 +52,7 @@ pub fn Board.is_alone(self, slot: Size) -> Bool { @pairs[slot] is none }
 
 // The edges come strongest first.
 pub fn Board.pair_and_join(edit self, edges: [Edge]) {
+  proved require every edge in edges { @is_edge(edge) }
   claim @by_slot == old @by_slot and @first_count == old @first_count
 
   // Pairs come first, so that two birds singing over each other stay two groups.
@@ -48,6 +67,8 @@ pub fn Board.pair_and_join(edit self, edges: [Edge]) {
 }
 
 fn Board.pair(edit self, edge: Edge) {
+  proved require @is_edge(edge) and @is_alone(edge.a) and @is_alone(edge.b)
+
   if @draft.merge(edge.b, edge.a) {
     @pairs[edge.a] = edge
     @pairs[edge.b] = edge
@@ -55,6 +76,8 @@ fn Board.pair(edit self, edge: Edge) {
 }
 
 fn Board.join(edit self, lone: Size, partner: Size) {
+  proved require @is_edge(Edge { a: min(lone, partner), b: max(lone, partner) }) and @is_alone(lone)
+
   pair = @pairs[partner] else return
   if (partner == pair.a or partner == pair.b) and @draft.merge(lone, pair.a) { @pairs[lone] = pair }
 }

@@ -15,6 +15,20 @@ pub type Group {
   claim none_separate(@first, @first)
   claim none_separate(@first, @second)
   claim none_separate(@second, @second)
+  // A label is either alone, or overlaps one of the other listener's.
+  claim @first.size + @second.size == 1
+    or (each_meets(@first, @second) and each_meets(@second, @first))
+
+spec fn each_meets(these: [Label], those: [Label]) -> Bool {
+  every this in these {
+    any that in those { this.patch.meets(that.patch) }
+  }
+}
+
+// Whether the group has this label from the first listener, or else from the second.
+pub spec fn Group.has(self, label: Label, is_first: Bool) -> Bool {
+  if is_first { @first.has(label) } else { @second.has(label) }
+}
 
 // No two of these labels share a moment without also sharing a pitch.
 pub spec fn none_separate(these: [Label], those: [Label]) -> Bool {
@@ -58,11 +72,8 @@ pub fn Group.labels(self) -> List<Label> { @first + @second }
 pub spec fn Group.is_one_sided(self) -> Bool { @first.is_empty() or @second.is_empty() }
 
 pub spec fn Group.is_during(self, time: Span) -> Bool {
-  are_during(@first, time) and are_during(@second, time)
-}
-
-spec fn are_during(labels: [Label], time: Span) -> Bool {
-  labels.all(label => time.low <= label.patch.time.low and label.patch.time.high <= time.high)
+  @first.all(label => time.holds(label.patch.time))
+    and @second.all(label => time.holds(label.patch.time))
 }
 
 // The smallest patch that holds all of the group's labels.
@@ -73,7 +84,11 @@ pub fn Group.extent(self) -> Patch {
 }
 
 // The same for each listener's labels, or none if only one listener marked the sound.
-pub fn Group.extents(self) -> (Patch, Patch)? { (try hull(@first), try hull(@second)) }
+pub fn Group.extents(self) -> (Patch, Patch)? {
+  claim if result is some((first, second)) { first.meets(second) } else { @is_one_sided() }
+
+  (try hull(@first), try hull(@second))
+}
 
 // On each of its four sides, one of these labels goes at least as far as the patch does.
 pub spec fn reaches(labels: [Label], patch: Patch) -> Bool {
@@ -85,7 +100,11 @@ pub spec fn reaches(labels: [Label], patch: Patch) -> Bool {
 
 fn hull(labels: [Label]) -> Patch? {
   claim if result is some(patch) { reaches(labels, patch) } else { labels.is_empty() }
-  claim if result is some(patch) { are_during(labels, patch.time) }
+  claim if result is some(patch) {
+    every label in labels {
+      patch.time.holds(label.patch.time) and patch.pitch.holds(label.patch.pitch)
+    }
+  }
 
   var patch = (try labels.first()).patch
   for label in labels { patch = patch.hull(label.patch) }
@@ -129,9 +148,17 @@ pub spec fn Draft.holds(self, first: [Label], second: [Label]) -> Bool {
   }
 }
 
+pub spec fn Draft.has(self, slot: Int, label: Label, is_first: Bool) -> Bool {
+  0 <= slot < @slots.size and @slots[slot] is some(group) and group.has(label, is_first)
+}
+
 // Gives each label a slot of its own, in order, beginning with the first listener's.
 pub fn Draft.new(first: [Label], second: [Label]) -> Draft {
   claim result.holds(first, second)
+  claim every slot: Size, label: Label, is_first: Bool {
+    result.has(slot, label, is_first)
+      == ((first + second).get(slot) == label and is_first == (slot < first.size))
+  }
 
   var slots = List<Group?>()
   for label in first { slots.push(Group { first: [label] }) }
@@ -142,6 +169,19 @@ pub fn Draft.new(first: [Label], second: [Label]) -> Draft {
 // Returns false, and moves nothing, if the merge would mix two separate sounds.
 pub fn Draft.merge(edit self, from: Size, into: Size) -> Bool {
   require from != into
+  proved require any a: Label, b: Label, is_first: Bool {
+    @has(from, a, is_first) and @has(into, b, not is_first) and a.patch.meets(b.patch)
+  }
+
+  claim every slot: Size, label: Label, is_first: Bool {
+    @has(slot, label, is_first)
+      == if result and slot == into {
+        (old self).has(from, label, is_first) or (old self).has(into, label, is_first)
+      } else {
+        (old self).has(slot, label, is_first) and not (result and slot == from)
+      }
+  }
+
   claim every first: [Label], second: [Label] {
     if (old self).holds(first, second) { @holds(first, second) }
   }

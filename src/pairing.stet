@@ -56,6 +56,9 @@ fn group_sorted(first: [Label], second: [Label], tree: Tree) -> List<Group> {
   var edges =
     links.find(first, second).map(link => Edge { a: link.first, b: first.size + link.second })
   for round in Round.all {
+    invariant board.by_slot == first + second and board.first_count == first.size
+    invariant every edge in edges { board.is_edge(edge) }
+
     edges.retain(edge => board.is_alone(edge.a) and board.is_alone(edge.b))
     play(edit board, admitted(round, edges, board.by_slot, tree))
   }
@@ -64,6 +67,9 @@ fn group_sorted(first: [Label], second: [Label], tree: Tree) -> List<Group> {
 }
 
 fn play(edit board: Board, take edges: List<Edge>) {
+  proved require every edge in edges { board.is_edge(edge) }
+  claim board.by_slot == old board.by_slot and board.first_count == old board.first_count
+
   var (ready, held) = hold_back_for_namesakes(edges, board.by_slot)
   board.pair_and_join(ready)
 
@@ -73,6 +79,8 @@ fn play(edit board: Board, take edges: List<Edge>) {
 }
 
 fn admitted(round: Round, edges: [Edge], by_slot: [Label], tree: Tree) -> List<Edge> {
+  claim every edge in result { edges.has(edge) }
+
   match round {
     :in_bout => confused_in_bouts(edges.filter(edge => is_solid(edge, by_slot)), by_slot, tree)
     :solid => edges.filter(edge => is_compatible(edge, by_slot, tree) and is_solid(edge, by_slot))
@@ -110,6 +118,9 @@ fn dwarfs(long: Label, short: Label) -> Bool {
 // solidly. Returns the edges that can be tried at once, and then those on which a far longer label
 // of another name would take a label from its namesake.
 fn hold_back_for_namesakes(take edges: List<Edge>, by_slot: [Label]) -> (List<Edge>, List<Edge>) {
+  claim every edge in result.0 { (old edges).has(edge) }
+  claim every edge in result.1 { (old edges).has(edge) }
+
   var has_namesake = List.filled(by_slot.size, false)
   for edge in edges {
     if by_slot[edge.a].source == by_slot[edge.b].source and is_solid(edge, by_slot) {

@@ -24,6 +24,8 @@ pub fn Span.length(self) -> Measure { @high - @low }
 // Spans that only touch don't overlap.
 pub fn Span.overlaps(self, other: Span) -> Bool { @low < other.high and other.low < @high }
 
+pub spec fn Span.holds(self, other: Span) -> Bool { @low <= other.low and other.high <= @high }
+
 // The part that's in both.
 pub fn Span.shared(self, other: Span) -> Span? {
   if not @overlaps(other) { return none }
