@@ -30,16 +30,16 @@ pub spec fn Group.has(self, label: Label, is_first: Bool) -> Bool {
   if is_first { @first.has(label) } else { @second.has(label) }
 }
 
-// No two of these labels share a moment without also sharing a pitch.
+// The two labels share a moment without also sharing a pitch.
+pub spec fn clash(this: Label, that: Label) -> Bool {
+  (a, b) = (this.patch, that.patch)
+  max(a.time.low, b.time.low) < min(a.time.high, b.time.high)
+    and max(a.pitch.low, b.pitch.low) >= min(a.pitch.high, b.pitch.high)
+}
+
 pub spec fn none_separate(these: [Label], those: [Label]) -> Bool {
   every this in these {
-    every that in those {
-      if max(this.patch.time.low, that.patch.time.low)
-          < min(this.patch.time.high, that.patch.time.high) {
-        max(this.patch.pitch.low, that.patch.pitch.low)
-          < min(this.patch.pitch.high, that.patch.pitch.high)
-      }
-    }
+    every that in those { not clash(this, that) }
   }
 }
 
@@ -53,11 +53,32 @@ fn can_mix(these: [Label], those: [Label]) -> Bool {
   these.all(this => those.all(that => not are_separate(this.patch, that.patch)))
 }
 
+spec fn Group.clashes_with(self, other: Group) -> Bool {
+  any a: Label, a_is_first: Bool, b: Label, b_is_first: Bool {
+    @has(a, a_is_first) and other.has(b, b_is_first) and clash(a, b)
+  }
+}
+
 fn Group.can_join(self, other: Group) -> Bool {
+  claim result == not @clashes_with(other)
+
   can_mix(@first, other.first)
     and can_mix(@first, other.second)
     and can_mix(@second, other.first)
     and can_mix(@second, other.second)
+}
+
+fn Group.absorb(edit self, other: Group) {
+  proved require not other.clashes_with(self)
+  proved require any a: Label, b: Label, is_first: Bool {
+    other.has(a, is_first) and @has(b, not is_first) and a.patch.meets(b.patch)
+  }
+
+  claim @first == old @first + other.first and @second == old @second + other.second
+
+  @first.extend(other.first)
+  @second.extend(other.second)
+  @was_kept_apart = false
 }
 
 // A label that both listeners wrote, to the letter.
@@ -152,6 +173,11 @@ pub spec fn Draft.has(self, slot: Int, label: Label, is_first: Bool) -> Bool {
   0 <= slot < @slots.size and @slots[slot] is some(group) and group.has(label, is_first)
 }
 
+// The slot has just this group's labels.
+pub spec fn Draft.has_group(self, slot: Int, group: Group) -> Bool {
+  every label: Label, is_first: Bool { @has(slot, label, is_first) == group.has(label, is_first) }
+}
+
 // Gives each label a slot of its own, in order, beginning with the first listener's.
 pub fn Draft.new(first: [Label], second: [Label]) -> Draft {
   claim result.holds(first, second)
@@ -186,6 +212,11 @@ pub fn Draft.merge(edit self, from: Size, into: Size) -> Bool {
     if (old self).holds(first, second) { @holds(first, second) }
   }
 
+  // It's only refused for a clash.
+  claim result or any a: Label, a_is_first: Bool, b: Label, b_is_first: Bool {
+    (old self).has(from, a, a_is_first) and (old self).has(into, b, b_is_first) and clash(a, b)
+  }
+
   var moved = @slots[from].take() else panic("a group is merged only once")
   edit target = @slots[into] else panic("nothing joins a group that has moved")
   if not moved.can_join(target) {
@@ -194,9 +225,7 @@ pub fn Draft.merge(edit self, from: Size, into: Size) -> Bool {
     return false
   }
 
-  target.first.extend(moved.first)
-  target.second.extend(moved.second)
-  target.was_kept_apart = false
+  target.absorb(moved)
   true
 }
 
@@ -206,8 +235,16 @@ pub fn Draft.finish(take self) -> List<Group> {
     if (old self).holds(first, second) { is_partition(result, first, second) }
   }
 
+  claim every group in result {
+    any slot: Size { (old self).has_group(slot, group) }
+  }
+
   var found = List<Group>()
   for at, slot in @slots {
+    invariant every group in found {
+      any index: Size { @has_group(index, group) }
+    }
+
     invariant every label: Label {
       count_first(found, label) == @slots[..at].sum(each => count_first_in(each, label))
         and count_second(found, label) == @slots[..at].sum(each => count_second_in(each, label))
