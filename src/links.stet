@@ -93,7 +93,20 @@ fn area(patch: Patch) -> F64 { F64(patch.time.length()) * F64(patch.pitch.length
 // Whether the overlap is at least half of the shorter label, and half of the narrower one's pitch.
 // A chirp in a bout has that, and one that only grazes the bout's end doesn't.
 pub fn is_solid(a: Patch, b: Patch) -> Bool {
+  claim result == overlap_solidly(a, b)
+
   shares_half(a.time, b.time) and shares_half(a.pitch, b.pitch)
+}
+
+// The same rule, put another way: in time and in pitch, one of them takes in the middle of the
+// other.
+pub spec fn overlap_solidly(a: Patch, b: Patch) -> Bool {
+  (has_middle_of(a.time, b.time) or has_middle_of(b.time, a.time))
+    and (has_middle_of(a.pitch, b.pitch) or has_middle_of(b.pitch, a.pitch))
+}
+
+spec fn has_middle_of(span: Span, other: Span) -> Bool {
+  2 * span.low.units <= other.low.units + other.high.units <= 2 * span.high.units
 }
 
 fn shares_half(a: Span, b: Span) -> Bool {
@@ -102,6 +115,10 @@ fn shares_half(a: Span, b: Span) -> Bool {
 
 // Whether `cover` takes in at least a third of a patch's time, and a third of its pitch.
 pub fn covers_a_third(cover: Patch, patch: Patch) -> Bool {
+  claim if result {
+    cover.meets(patch) and 3 * cover.time.units() >= patch.time.units()
+  }
+
   cover.shared(patch) is some(shared)
     and shared.time.length() * 3 >= patch.time.length()
     and shared.pitch.length() * 3 >= patch.pitch.length()

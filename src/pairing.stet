@@ -1,22 +1,34 @@
 // Decides which labels are about the same sound.
+part proofs/pairing
+
 import ./board { Board, Edge }
 import ./groups { Group, is_partition }
 import ./labels { Label }
 import ./links
+import ./namesakes { are_confused, are_namesakes, could_take, no_song_is_taken }
 import ./spans { Patch }
 import ./tree { Category, Tree }
 
 // Returns the groups in order of time.
 pub fn group_labels(first: [Label], second: [Label], tree: Tree) -> List<Group> {
   claim is_partition(result, first, second)
+  claim no_song_is_taken(result, tree)
 
   // An exact tie has to go one way or the other. Putting the two lists in order by what they hold
   // makes it go the same way whichever was given first.
   a = first.sorted()
   b = second.sorted()
-  if a == b { return group_twins(a) }
+  if a == b {
+    twins = group_twins(a)
+    proof twins_take_no_song(twins, tree)
+    return twins
+  }
+
   if a < b { return group_sorted(a, b, tree) }
-  group_sorted(b, a, tree).map(group => group.mirrored())
+  exchanged = group_sorted(b, a, tree)
+  found = exchanged.map(group => group.mirrored())
+  proof mirroring_takes_no_song(exchanged, found, tree)
+  found
 }
 
 pub proof fn exchanging_files_keeps_groups(first: [Label], second: [Label], tree: Tree) {
@@ -27,7 +39,7 @@ pub proof fn exchanging_files_keeps_groups(first: [Label], second: [Label], tree
 // Groups a list of labels with a copy of itself.
 fn group_twins(labels: [Label]) -> List<Group> {
   claim is_partition(result, labels, labels)
-  claim result.all(group => group.first == group.second)
+  claim result.all(group => group.first == group.second and group.first.size == 1)
 
   var twins = List<Group>()
   for at, label in labels {
@@ -51,35 +63,54 @@ table Round {
 fn group_sorted(first: [Label], second: [Label], tree: Tree) -> List<Group> {
   proved require links.in_time_order(first) and links.in_time_order(second)
   claim is_partition(result, first, second)
+  claim no_song_is_taken(result, tree)
 
   var board = Board.new(first, second)
   var edges =
     links.find(first, second).map(link => Edge { a: link.first, b: first.size + link.second })
-  for round in Round.all {
+  for at, round in Round.all {
     invariant board.by_slot == first + second and board.first_count == first.size
-    invariant every edge in edges { board.is_edge(edge) }
+    invariant has_open_edges(edges, board)
+    invariant is_fair_after(at, board, tree)
 
     edges.retain(edge => board.is_alone(edge.a) and board.is_alone(edge.b))
-    play(edit board, admitted(round, edges, board.by_slot, tree))
+    play(round, edit board, edges, tree)
   }
 
-  board.finish()
+  spec finished = board
+  found = board.finish()
+  proof fair_board_takes_no_song(finished, found, tree)
+  found
 }
 
-fn play(edit board: Board, take edges: List<Edge>) {
-  proved require every edge in edges { board.is_edge(edge) }
-  claim board.by_slot == old board.by_slot and board.first_count == old board.first_count
+fn play(round: Round, edit board: Board, edges: [Edge], tree: Tree) {
+  proved require has_open_edges(edges, board)
+  proved require every edge in edges { is_open(edge, board) }
+  proved require is_fair_after(Int(round), board, tree)
+  claim board.follows(old board)
+  claim is_fair_after(Int(round) + 1, board, tree)
 
-  var (ready, held) = hold_back_for_namesakes(edges, board.by_slot)
+  chosen = admitted(round, edges, board.by_slot, tree)
+  spec all = chosen
+  spec start = board
+  var (ready, held) = hold_back_for_namesakes(chosen, board.by_slot)
+  proof ready_edges_are_fair(round, board, edges, all, ready, tree)
   board.pair_and_join(ready)
+  proof stays_fair(start, ready, board, tree)
+  proof lone_songs_are_freed(round, start, edges, all, ready, board, tree)
 
   // A label that's still alone was refused by all of its namesakes, so a long label may have it.
+  spec halfway = board
   held.retain(edge => board.is_alone(shorter(edge, board.by_slot)))
   board.pair_and_join(held)
+  proof stays_fair(halfway, held, board, tree)
+  prove if round is :in_bout { taken_namesakes_are_blocked(board, tree) } by {
+    early_confusions_block(start, edges, all, board, tree)
+  }
 }
 
 fn admitted(round: Round, edges: [Edge], by_slot: [Label], tree: Tree) -> List<Edge> {
-  claim every edge in result { edges.has(edge) }
+  claim admits(round, edges, result, by_slot, tree)
 
   match round {
     :in_bout => confused_in_bouts(edges.filter(edge => is_solid(edge, by_slot)), by_slot, tree)
@@ -118,11 +149,15 @@ fn dwarfs(long: Label, short: Label) -> Bool {
 // solidly. Returns the edges that can be tried at once, and then those on which a far longer label
 // of another name would take a label from its namesake.
 fn hold_back_for_namesakes(take edges: List<Edge>, by_slot: [Label]) -> (List<Edge>, List<Edge>) {
-  claim every edge in result.0 { (old edges).has(edge) }
+  claim are_ready(result.0, old edges, by_slot)
   claim every edge in result.1 { (old edges).has(edge) }
 
   var has_namesake = List.filled(by_slot.size, false)
-  for edge in edges {
+  for at, edge in edges {
+    invariant every slot, is_marked in has_namesake {
+      if has_namesake_in(edges[..at], slot, by_slot) { is_marked }
+    }
+
     if by_slot[edge.a].source == by_slot[edge.b].source and is_solid(edge, by_slot) {
       has_namesake[edge.a] = true
       has_namesake[edge.b] = true
@@ -146,8 +181,18 @@ fn hold_back_for_namesakes(take edges: List<Edge>, by_slot: [Label]) -> (List<Ed
 // same song is a confusion. Without this round it would join the long label, and the wren look
 // missed.
 fn confused_in_bouts(solid: [Edge], by_slot: [Label], tree: Tree) -> List<Edge> {
+  claim every edge in result {
+    solid.has(edge) and is_early_confusion(edge, solid, by_slot, tree)
+  }
+
   var in_bout = Set<Size>(), spoken_for = Set<Size>()
-  for Edge { a, b } in solid.filter(edge => is_compatible(edge, by_slot, tree)) {
+  compatible = solid.filter(edge => is_compatible(edge, by_slot, tree))
+  for at, Edge { a, b } in compatible {
+    invariant every done in compatible[..at] {
+      (spoken_for.has(done.a) or namesakes.is_far_longer(by_slot[done.b], by_slot[done.a]))
+        and (spoken_for.has(done.b) or namesakes.is_far_longer(by_slot[done.a], by_slot[done.b]))
+    }
+
     for (slot, other) in [(a, b), (b, a)] {
       is_dwarfed = dwarfs(by_slot[other], by_slot[slot])
       _ = if is_dwarfed { in_bout.add(slot) } else { spoken_for.add(slot) }

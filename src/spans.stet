@@ -21,6 +21,9 @@ Span is Ordered
 
 pub fn Span.length(self) -> Measure { @high - @low }
 
+// The length in millionths, for claims.
+pub spec fn Span.units(self) -> Int { @high.units - @low.units }
+
 // Spans that only touch don't overlap.
 pub fn Span.overlaps(self, other: Span) -> Bool { @low < other.high and other.low < @high }
 

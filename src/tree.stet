@@ -98,5 +98,7 @@ pub fn Tree.common(self, a: Category, b: Category) -> Category? {
 
 // Whether both names can be right about one sound, as "thrush" and "blackbird" can.
 pub fn Tree.are_compatible(self, a: Category, b: Category) -> Bool {
+  claim result == (@is_kind_of(a, b) or @is_kind_of(b, a))
+
   @common(a, b) is some(both) and (both == a or both == b)
 }
