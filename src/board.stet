@@ -123,7 +123,6 @@ pub fn Board.pair_and_join(edit self, edges: [Edge]) {
 
   // Pairs come first, so that two birds singing over each other stay two groups.
   for at, edge in edges {
-    invariant @follows(old self)
     invariant every slot, place in @pairs {
       if place is some(pair) and (old self).is_alone(slot) {
         edges.has(pair) and (slot == pair.a or slot == pair.b)
@@ -139,10 +138,6 @@ pub fn Board.pair_and_join(edit self, edges: [Edge]) {
   spec paired = self
   for at, Edge { a, b } in edges {
     invariant @follows(paired)
-    invariant every slot, place in @pairs {
-      if place is some(pair) and (old self).is_alone(slot) { edges.has(@way_in(slot, pair)) }
-    }
-
     invariant every done in edges[..at] {
       if (old self).is_alone(done.a) and (old self).is_alone(done.b) { @has_tried(done) }
     }

@@ -39,13 +39,6 @@ pub fn find(first: [Label], second: [Label]) -> List<Link> {
   // Each pair is found from the label that starts earlier, or from the first listener's in a tie.
   for i, label in first {
     invariant all_overlap(links, first, second)
-    invariant every done in 0..i {
-      every j, b in second {
-        if first[done].patch.meets(b.patch) and first[done].patch.time.low <= b.patch.time.low {
-          has_link(links, done, j)
-        }
-      }
-    }
 
     from = second.partition_point(other => other.patch.time.low < label.patch.time.low)
     to = second.partition_point(other => other.patch.time.low < label.patch.time.high)

@@ -18,12 +18,7 @@ pub fn group_labels(first: [Label], second: [Label], tree: Tree) -> List<Group> 
   // makes it go the same way whichever was given first.
   a = first.sorted()
   b = second.sorted()
-  if a == b {
-    twins = group_twins(a)
-    proof twins_take_no_song(twins, tree)
-    return twins
-  }
-
+  if a == b { return group_twins(a) }
   if a < b { return group_sorted(a, b, tree) }
   exchanged = group_sorted(b, a, tree)
   found = exchanged.map(group => group.mirrored())
@@ -69,8 +64,9 @@ fn group_sorted(first: [Label], second: [Label], tree: Tree) -> List<Group> {
   var edges =
     links.find(first, second).map(link => Edge { a: link.first, b: first.size + link.second })
   for at, round in Round.all {
-    invariant board.by_slot == first + second and board.first_count == first.size
     invariant has_open_edges(edges, board)
+
+    // Each round relies on what the ones before it left, so their order matters to the proof.
     invariant is_fair_after(at, board, tree)
 
     edges.retain(edge => board.is_alone(edge.a) and board.is_alone(edge.b))

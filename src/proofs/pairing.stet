@@ -162,15 +162,6 @@ spec fn grows_by(before: Board, edges: [Edge], after: Board) -> Bool {
 
 // ## A round
 
-proof fn stays_free(before: Board, after: Board, song: Size, tree: Tree) {
-  require after.follows(before), is_free(song, before, tree)
-  claim is_free(song, after, tree)
-
-  prove every slot: Size, namesake: Size {
-    if blocks(slot, namesake, song, before, tree) { blocks(slot, namesake, song, after, tree) }
-  }
-}
-
 proof fn stays_fair(before: Board, edges: [Edge], after: Board, tree: Tree) {
   require is_fair_board(before, tree), grows_by(before, edges, after)
   require every edge in edges { is_fair(edge, before, tree) }
@@ -179,8 +170,6 @@ proof fn stays_fair(before: Board, edges: [Edge], after: Board, tree: Tree) {
 
   prove every song: Size {
     if is_free(song, before, tree) { is_free(song, after, tree) }
-  } by {
-    stays_free(before, after, song, tree)
   }
 }
 
@@ -198,17 +187,6 @@ proof fn ready_edges_are_fair(
   claim every edge in ready { is_fair(edge, board, tree) }
 }
 
-proof fn refusal_blocks(board: Board, song: Size, namesake: Size, tree: Tree) {
-  require board.refuses(song, namesake)
-  claim is_blocked(namesake, song, board, tree)
-
-  prove every slot, place in board.pairs {
-    if place == board.pairs[namesake] and groups.clash(board.by_slot[song], board.by_slot[slot]) {
-      blocks(slot, namesake, song, board, tree)
-    }
-  }
-}
-
 proof fn lone_songs_are_freed(
   round: Round,
   before: Board,
@@ -223,16 +201,6 @@ proof fn lone_songs_are_freed(
     are_ready(ready, chosen, before.by_slot)
   require after.follows(before), every edge in ready { after.has_tried(edge) }
   claim if round is :solid { lone_songs_are_free(after, tree) }
-
-  prove every slot: Size, namesake: Size, song: Size {
-    if blocks(slot, namesake, song, before, tree) { blocks(slot, namesake, song, after, tree) }
-  }
-
-  prove every song: Size, namesake: Size {
-    if after.refuses(song, namesake) { is_blocked(namesake, song, after, tree) }
-  } by {
-    refusal_blocks(after, song, namesake, tree)
-  }
 }
 
 proof fn early_confusions_block(
@@ -252,13 +220,13 @@ proof fn early_confusions_block(
       is_blocked(other_end(song, edge), song, after, tree)
     }
   } by {
-    prove is_open(edge, before)
     namesake = other_end(song, edge)
     if after.pairs[namesake] is some(pair) {
-      // What's in the way is the label that led the namesake into its group.
       way_in = after.way_in(namesake, pair)
       prove chosen.has(way_in)
       prove has_only_long_namesakes(namesake, edges, after.by_slot)
+
+      // What's in the way is the label that led the namesake into its group.
       prove blocks(other_end(namesake, way_in), namesake, song, after, tree)
     }
   }
@@ -342,15 +310,6 @@ proof fn fair_board_takes_no_song(board: Board, found: [Group], tree: Tree) {
     }
   } by {
     group_is_built_on_its_pair(board, found, home, group, tree)
-  }
-}
-
-proof fn twins_take_no_song(twins: [Group], tree: Tree) {
-  require every group in twins { group.first == group.second and group.first.size == 1 }
-  claim no_song_is_taken(twins, tree)
-
-  prove every group in twins {
-    namesakes.is_built_on(group, group.first[0], group.first[0], twins, tree)
   }
 }
 
