@@ -34,6 +34,12 @@ test "a sound under the other listener's wide label isn't called missed" {
   ) == ["kept apart", "specificity"]
 }
 
+test "names in one group are only compared if their labels overlap" {
+  first = [label("bird", 0, 10), label("wren", 0, 2)]
+  second = [label("bird", 0, 10), label("blackbird", 8, 10)]
+  expect differences(first, second) == ["specificity, grouping"]
+}
+
 fn confusion(first: Str, second: Str, difference: Difference, sounds: Int) -> Confusion {
   Confusion {
     names: NamePair { first: category(first), second: category(second) },

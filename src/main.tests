@@ -122,6 +122,17 @@ fn with_labels(ann_rows: [Str], ben_rows: [Str], scene: fn()) {
   })
 }
 
+test "the default tolerance is a quarter of a second" with scenarios {
+  expected = """
+    start,end,low,high,source,group,differences
+    1,3,1,2,wren,1,
+    11,13,1,2,wren,2,timing
+    """
+  with_labels(["1,3,1,2,wren", "11,13,1,2,wren"], ["1,3.25,1,2,wren", "11,13.251,1,2,wren"], () => {
+    expect run_command("sounds.txt ann.csv ben.csv --csv agreed") == printed(expected)
+  })
+}
+
 test "a song stays with its own bout, and the long label over it is missed" with scenarios {
   ann_rows = ["0,2,3500,9000,wren", "4,6,3500,9000,wren", "8,10,3500,9000,wren"]
   ben_rows = ["0,10,3500,9000,wren", "7,30,2000,8000,bird"]

@@ -1,10 +1,12 @@
 // Sample data that the tests share.
 import random
+import ./findings
 import ./groups { Group }
 import ./labels { Label }
 import ./pairing
 import ./spans { Measure, Patch, Span }
 import ./tree { Category, Tree }
+import ./wording { Review }
 
 pub const outline = """
   bird
@@ -96,4 +98,16 @@ pub fn ragged_labels(edit rng: random.Rng) -> List<Label> {
     pitch = Span { low: Measure(bottom), high: Measure(bottom + 1 + rng.below(7)) }
     Label { patch: Patch { time, pitch }, source: rng.below(categories), line: at }
   })
+}
+
+pub fn delayed(labels: [Label], delay: Measure) -> List<Label> {
+  labels.map(one => {
+    time = Span { low: one.patch.time.low + delay, high: one.patch.time.high + delay }
+    Label { ..one, patch: Patch { ..one.patch, time } }
+  })
+}
+
+pub fn review_of(ann: [Label], ben: [Label], categories: Tree) -> Review {
+  found = findings.reconcile(ann, ben, categories, 0.25)
+  Review { findings: found, tree: categories, first_name: "ann", second_name: "ben" }
 }

@@ -37,6 +37,13 @@ test "a long run of doubts is cut up, but one long sound isn't" {
   expect summary([label("traffic", 10, 100)], []) == ["9-101: 1"]
 }
 
+test "doubts are gathered up to exactly 30 seconds, but not if their margins only touch" {
+  expect summary([label("wren", 1, 20), label("wren", 21, 29)], []) == ["0-30: 2"]
+  expect summary([label("wren", 1, 20), label("wren", 21, 29.01)], []) == ["0-21: 1", "20-30.01: 1"]
+  expect summary([label("wren", 1, 2), label("wren", 3.99, 5)], []) == ["0-6: 2"]
+  expect summary([label("wren", 1, 2), label("wren", 4, 5)], []) == ["0-3: 1", "3-6: 1"]
+}
+
 test "every sound that one listener marked alone is in one stretch" (
   ann: List<Mark>,
   ben: List<Mark>,

@@ -1,13 +1,10 @@
 import random
 import ./labels { Label }
-import ./samples { FewMarks, crowded_labels, label, labels_of, park, ragged_labels }
-import ./spans { Measure, Span }
-import ./tree { Tree }
-
-fn review_of(ann: [Label], ben: [Label], categories: Tree) -> Review {
-  found = findings.reconcile(ann, ben, categories, 0.25)
-  Review { findings: found, tree: categories, first_name: "ann", second_name: "ben" }
+import ./samples {
+  FewMarks, crowded_labels, delayed, label, labels_of, park, ragged_labels, review_of,
 }
+import ./spans { Measure }
+import ./tree { Tree }
 
 fn expect_agreed_reads_back(review: Review) {
   agreed = review.findings.filter_map(finding => finding.agreed)
@@ -83,10 +80,9 @@ test "exchanging the files changes only the order in a crowd's tables" (seed: u3
 fn morning(edit rng: random.Rng) -> List<Label> {
   var made = List<Label>()
   for _ in 0..6 {
-    delay = Measure(rng.below(6) * 25)
-    for one in if rng.below(2) == 0 { crowded_labels(edit rng) } else { ragged_labels(edit rng) } {
-      time = Span { low: one.patch.time.low + delay, high: one.patch.time.high + delay }
-      made.push(Label { ..one, patch: Patch { ..one.patch, time }, line: made.size + 2 })
+    crowd = if rng.below(2) == 0 { crowded_labels(edit rng) } else { ragged_labels(edit rng) }
+    for one in delayed(crowd, Measure(rng.below(6) * 25)) {
+      made.push(Label { ..one, line: made.size + 2 })
     }
   }
 
@@ -115,4 +111,11 @@ test "a group with one row is in a printed stretch, and not in the agreed table"
     expect not agreed.any(one => one[5] == row[0])
     expect to_hear.any(one => number(one[0]) <= number(row[3]) and number(row[4]) <= number(one[1]))
   }
+}
+
+test "no table lets a spreadsheet run a name as a formula" {
+  (ann, ben) =
+    (Label { ..label("bird", 0, 1), source: 1 }, Label { ..label("bird", 0, 1), source: 2 })
+  cells = printed(each(Table.all), review_of([ann], [ben], tree.parse("=x\n =y\n =z"))).join([])
+  expect cells.any(cell => cell.starts_with("'=")) and not cells.any(cell => cell.starts_with("="))
 }

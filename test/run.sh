@@ -34,5 +34,10 @@ expect_text err 'tree:1: the header has no "start" column'
 expect_exit 2 "$PROGRAM" tree ann missing
 expect_text err 'no such file or folder'
 
+if [ -w /dev/full ]; then
+  expect_exit 3 sh -c '"$PROGRAM" tree ann ben > /dev/full'
+  expect_text err 'the output is incomplete'
+fi
+
 expect_exit 0 "$PROGRAM" --help
 expect_text out usage
