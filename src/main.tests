@@ -133,6 +133,14 @@ test "the default tolerance is a quarter of a second" with scenarios {
   })
 }
 
+test "the report rounds pitch, and gives all of a listener's names for a sound" with scenarios {
+  with_labels(["0,4,100.5,200.5,wren", "0,3,100.5,200.5,robin"], ["0,4,0,300,thrush"], () => {
+    shown = run_command("sounds.txt ann.csv ben.csv").stdout
+    expect shown.contains("0:04.00  101-201  bird")
+    expect shown.ends_with("0:05.00  robin/wren (ann) or thrush (ben)\n")
+  })
+}
+
 test "a song stays with its own bout, and the long label over it is missed" with scenarios {
   ann_rows = ["0,2,3500,9000,wren", "4,6,3500,9000,wren", "8,10,3500,9000,wren"]
   ben_rows = ["0,10,3500,9000,wren", "7,30,2000,8000,bird"]
