@@ -22,6 +22,20 @@ test "columns are found by name, however a spreadsheet saved them" {
   expect parse(text, park()) == [wren_on_line(2)]
 }
 
+test "a blank row is ignored, however many cells it has and wherever it is" {
+  blank = each("  ", ",,", ",,,,", ",,,,,,,")
+  expect parse("{header}1.5,2,4000,9000,wren\n{blank}\n", park()) == [wren_on_line(2)]
+  expect parse("{blank}\n{header}1.5,2,4000,9000,wren\n", park()) == [wren_on_line(3)]
+}
+
+test "other columns are ignored, whatever they're called" {
+  text = each(
+    "start,end,low,high,source,note,Note\n1.5,2,4000,9000,wren,far,faint\n",
+    "start;end;low;high;source;note (a, b, c, d, e, f, g)\n1.5;2;4000;9000;wren;a, b\n",
+  )
+  expect parse(text, park()) == [wren_on_line(2)]
+}
+
 test "a name is found with or without the mark that keeps a spreadsheet from running it" {
   text = header + ["-y", "'-y", "'=z", "''=z"].map(name => "1,2,3,4,{name}\n").join("")
   expect parse(text, tree.parse("-y\n'=z")).map(one => Int(one.source)) == [0, 0, 1, 1]
