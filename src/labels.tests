@@ -1,3 +1,4 @@
+import random
 import ./samples { category, park }
 
 const header = "start,end,low,high,source\n"
@@ -34,6 +35,38 @@ test "other columns are ignored, whatever they're called" {
     "start;end;low;high;source;note (a, b, c, d, e, f, g)\n1.5;2;4000;9000;wren;a, b\n",
   )
   expect parse(text, park()) == [wren_on_line(2)]
+}
+
+test "only the five columns of the rows that aren't blank decide what's read" (seed: u32) {
+  var rng = random.new(seed)
+  separator: csv.Separator = each(',', '\t', ';', '|')
+  notes: List<Text> = ["", " ", "note", "Note", "a \"b\"", "a,".repeat(9), "a;\t|".repeat(9)]
+  var columns: List<(Text, Text)> = [
+    ("start", "1.5"),
+    ("end", "2"),
+    ("low", "4000"),
+    ("high", "9000"),
+    ("source", "wren"),
+  ]
+  for _ in 0..rng.below(4) {
+    columns.push((notes[rng.below(notes.size)], notes[rng.below(notes.size)]))
+  }
+
+  rng.shuffle(edit columns)
+  header_line = 1 + rng.below(3)
+  var writer = csv.Writer.for_programs(separator), expected = List<Label>()
+  for line in 1..=header_line + rng.below(6) {
+    if line == header_line {
+      writer.write_row(columns.map(column => column.0))
+    } else if line < header_line or rng.below(3) == 0 {
+      writer.write_row(List.filled_by(1 + rng.below(9), _ => " ".repeat(rng.below(2))))
+    } else {
+      writer.write_row(columns.map(column => column.1))
+      expected.push(wren_on_line(line))
+    }
+  }
+
+  expect parse(writer.take_text(), park()) == expected
 }
 
 test "a name is found with or without the mark that keeps a spreadsheet from running it" {
