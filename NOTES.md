@@ -31,8 +31,9 @@
 ### Reading the files
 - The tree may have several top-level categories, blank lines, and comment lines that start with `#`.
 - Names ignore case. A name that's in the tree twice is a mistake, and so is an uneven indent.
-- A labels file is UTF-8, split by commas, tabs or semicolons. Its columns may be in any order or
-  case. Other columns and blank rows are ignored.
+- A labels file is UTF-8, split by commas, tabs, semicolons or bars. Its columns may be in any order
+  or case. Other columns and blank rows are ignored. Any other row has to be as wide as the header,
+  and a cell with a `"` in it has to be quoted, whatever the separator.
 - Numbers use a decimal point, run from 0 to a trillion, and are rounded to six places.
 - A label has to end after it starts, have `high` above `low`, and name a source in the tree.
 - The first mistake stops the command, which names its file and line.

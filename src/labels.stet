@@ -42,25 +42,63 @@ pub fn parse(text: Str, tree: Tree) -> List<Label> {
   }
 }
 
-fn parse_rows(text: Str, tree: Tree) -> List<Label> {
-  var reader = csv.named_reader(text, csv.guess_separator(text)), labels = List<Label>()
-  reader.rename_columns(name => name.trim().lower_ascii())
-  for column in Column.all {
-    if not reader.names.has(column.name) { fail error_at(reader, :missing_column(column)) }
-  }
+// Where each column is in a row, and how many cells a row has.
+data Header { positions: Map<Column, Size>, width: Size }
 
-  while reader.next() {
-    // A spreadsheet saves an empty row as a line of commas.
-    if reader.row.all(cell => cell.is_blank()) { continue }
-    labels.push(read_label(reader, tree))
-  }
+fn parse_rows(text: Str, tree: Tree) -> List<Label> {
+  var reader = csv.reader(text, find_separator(text)), labels = List<Label>()
+  header = read_header(edit reader)
+  while next_filled_row(edit reader) { labels.push(read_label(reader, header, tree)) }
 
   labels
 }
 
-fn read_label(reader: csv.Reader, tree: Tree) -> Label {
-  patch = Patch { time: read_span(reader, :start, :end), pitch: read_span(reader, :low, :high) }
-  name = read_cell(reader, :source)
+// The one that finds the most of our columns. A guess from the whole text can be misled by notes.
+fn find_separator(text: Str) -> csv.Separator {
+  separators: List<csv.Separator> = [',', '\t', ';', '|']
+  separators.max_by(separator => {
+    var reader = csv.reader(text, separator)
+    names = read_names(edit reader) catch _ { return 0 }
+    Column.all.count(column => names.has(column.name))
+  }) else panic("there are separators to choose from")
+}
+
+// A spreadsheet saves an empty row as a line of commas.
+fn next_filled_row(edit reader: csv.Reader) -> Bool {
+  while reader.next() {
+    if not reader.row.all(cell => cell.is_blank()) { return true }
+  }
+
+  false
+}
+
+fn read_names(edit reader: csv.Reader) -> List<Text> {
+  if not next_filled_row(edit reader) { return [] }
+  reader.row.map(name => name.trim().lower_ascii())
+}
+
+fn read_header(edit reader: csv.Reader) -> Header {
+  names = read_names(edit reader)
+  var positions = Map<Column, Size>()
+  for column in Column.all {
+    positions[column] = names.find(column.name) else fail error_at(reader, :missing_column(column))
+    if names.count(name => name == column.name) > 1 {
+      fail error_at(reader, :bad_csv(:duplicate_column))
+    }
+  }
+
+  Header { positions, width: names.size }
+}
+
+fn read_label(reader: csv.Reader, header: Header, tree: Tree) -> Label {
+  if reader.row.size != header.width { fail error_at(reader, :bad_csv(:wrong_cell_count)) }
+
+  patch = Patch {
+    time: read_span(reader, header, :start, :end),
+    pitch: read_span(reader, header, :low, :high),
+  }
+
+  name = read_cell(reader, header, :source)
   source = find_source(name, tree) else fail error_at(reader, :unknown_source(name))
   Label { patch, source, line: reader.line }
 }
@@ -71,21 +109,21 @@ fn find_source(cell: Str, tree: Tree) -> Category? {
   tree.find(csv.unescape_formula(cell)) else tree.find(cell)
 }
 
-fn read_span(reader: csv.Reader, lower: Column, upper: Column) -> Span {
-  low = read_measure(reader, lower)
-  high = read_measure(reader, upper)
+fn read_span(reader: csv.Reader, header: Header, lower: Column, upper: Column) -> Span {
+  low = read_measure(reader, header, lower)
+  high = read_measure(reader, header, upper)
   if high <= low { fail error_at(reader, :not_above(upper, lower)) }
   Span { low, high }
 }
 
-fn read_measure(reader: csv.Reader, column: Column) -> Measure {
-  cell = read_cell(reader, column)
+fn read_measure(reader: csv.Reader, header: Header, column: Column) -> Measure {
+  cell = read_cell(reader, header, column)
   spans.parse_measure(cell) else fail error_at(reader, :bad_number(column, cell))
 }
 
-fn read_cell(reader: csv.Reader, column: Column) -> Str {
-  cell = reader.get(column.name) else panic("the header has every column")
-  cell.trim()
+fn read_cell(reader: csv.Reader, header: Header, column: Column) -> Str {
+  position = header.positions.get(column) else panic("the header has every column")
+  reader.row[position].trim()
 }
 
 fn error_at(reader: csv.Reader, take problem: Problem) -> LabelError {

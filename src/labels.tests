@@ -96,6 +96,19 @@ test "a short row is refused" {
   }
 }
 
+test "a file is refused if a column could be mistaken for another" {
+  expect refusal("start,end,low,high,source,Start\n") == "1: two columns have the same name"
+
+  // A decimal comma shifts the cells after it.
+  expect refusal("source,low,high,start,end\nwren,3,4,1,5,2\n")
+    == "2: a row has a different number of cells than the header"
+}
+
+test "a missing column is named, whatever the separator is" {
+  expect refusal("\"start\",end,low,source\n".replace(",", each(",", "\t", ";")))
+    == "1: the header has no \"high\" column"
+}
+
 test "a damaged file is read or refused, without a panic" (position: u16, new_byte: u8?) {
   var bytes = concat([header, "1.5,2,4e3,9000,\"song thrush\"\r\n0,1,0,1,wren\n"])
   index = Int(position) % bytes.size
