@@ -1,6 +1,7 @@
 import random
 import ./plain_pairing { PlainGroup, plain_groups }
 import ./samples { FewMarks, Mark, crowded_labels, label, labels_of, park, ragged_labels }
+import ./spans { Span }
 
 // Writes each group as the positions of its labels in the two lists, such as "0 1|0".
 fn grouped(first: [Label], second: [Label]) -> List<Text> {
@@ -151,6 +152,19 @@ test "empty and identical files" {
   expect grouped(twice, []) == ["0|", "1|"]
   expect grouped(twice, twice) == ["0|0", "1|1"]
   expect grouped(twice, [twice[0], twice[1], label("wren", 5, 6)]) == ["0|0", "1|1", "|2"]
+}
+
+test "a blank line in one file doesn't decide a tie" {
+  bout = label("wren", 0, 10, :wide)
+  early = label("wren", 2, 4, :low)
+  late = Label {
+    ..early,
+    patch: Patch { time: Span { low: 3, high: 5 }, pitch: Span { low: 4000, high: 4500 } },
+  }
+
+  first = [Label { ..bout, line: each(2, 3) }, early]
+  found = group_labels(first, [Label { ..bout, line: 2 }, late], park())
+  expect found.map(group => (group.first.size, group.second.size)) == [(1, 2), (1, 0)]
 }
 
 test "a label is only grouped if it overlaps one of the other listener's" (
