@@ -290,3 +290,26 @@ test "the groups are a plain model's in a crowd" (seed: u32) {
     expect_plain_groups(ragged_labels(edit rng), ragged_labels(edit rng), tree)
   }
 }
+
+// The groups, without the lines that their labels were on.
+fn unnumbered_groups(first: [Label], second: [Label], tree: Tree) -> List<PlainGroup> {
+  group_labels(first, second, tree).map(group => PlainGroup {
+    first: group.first.map(one => Label { ..one, line: 0 }).sorted(),
+    second: group.second.map(one => Label { ..one, line: 0 }).sorted(),
+    was_kept_apart: group.was_kept_apart,
+  })
+}
+
+test "the order of a file's rows doesn't change the groups" (seed: u32) {
+  tree = park()
+  var rng = random.new(seed)
+  for _ in 0..50 {
+    // Labels that both wrote to the letter can differ only in their lines.
+    both = crowded_labels(edit rng)
+    var first = both + crowded_labels(edit rng), second = both + crowded_labels(edit rng)
+    expected = unnumbered_groups(numbered(first), numbered(second), tree)
+    rng.shuffle(edit first)
+    rng.shuffle(edit second)
+    expect unnumbered_groups(numbered(first), numbered(second), tree) == expected
+  }
+}
