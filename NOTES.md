@@ -45,6 +45,7 @@
   of overlaps doesn't become one group.
 - The closest fit in time and pitch is paired first. The very same name doubles a pair's score.
   An exact tie goes to the earlier label, looking first at the listener whose labels begin earlier.
+  Labels on the very same patch go in the tree's order. The order of a file's rows never matters.
 - Two names are compatible if they're the same, or one is a kind of the other. Otherwise they conflict.
 - An overlap is solid if it's at least half of the shorter label's time and the narrower one's pitch.
 - Labels that are still alone are paired in this order: compatible names with a solid overlap, then

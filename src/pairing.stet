@@ -15,11 +15,11 @@ pub fn group_labels(first: [Label], second: [Label], tree: Tree) -> List<Group> 
   claim no_song_is_taken(result, tree)
 
   // An exact tie has to go one way or the other. Putting the two lists in order by what they hold
-  // makes it go the same way whichever was given first.
+  // makes it go the same way whichever was given first, and whatever lines the labels are on.
   a = first.sorted()
   b = second.sorted()
   if a == b { return group_twins(a) }
-  if a < b { return group_sorted(a, b, tree) }
+  if (marks(a), a) < (marks(b), b) { return group_sorted(a, b, tree) }
   exchanged = group_sorted(b, a, tree)
   found = exchanged.map(group => group.mirrored())
   proof mirroring_takes_no_song(exchanged, found, tree)
@@ -29,6 +29,11 @@ pub fn group_labels(first: [Label], second: [Label], tree: Tree) -> List<Group> 
 pub proof fn exchanging_files_keeps_groups(first: [Label], second: [Label], tree: Tree) {
   claim group_labels(second, first, tree)
     == group_labels(first, second, tree).map(group => group.mirrored())
+}
+
+// What the labels say, without where they are in the file.
+fn marks(labels: [Label]) -> List<(Patch, Category)> {
+  labels.map(label => (label.patch, label.source))
 }
 
 // Groups a list of labels with a copy of itself.

@@ -1,5 +1,5 @@
 import random
-import ./plain_pairing { PlainGroup, plain_groups }
+import ./plain_pairing { PlainGroup, plain_groups, unnumbered }
 import ./samples { FewMarks, Mark, crowded_labels, label, labels_of, park, ragged_labels }
 import ./spans { Span }
 
@@ -291,11 +291,10 @@ test "the groups are a plain model's in a crowd" (seed: u32) {
   }
 }
 
-// The groups, without the lines that their labels were on.
 fn unnumbered_groups(first: [Label], second: [Label], tree: Tree) -> List<PlainGroup> {
   group_labels(first, second, tree).map(group => PlainGroup {
-    first: group.first.map(one => Label { ..one, line: 0 }).sorted(),
-    second: group.second.map(one => Label { ..one, line: 0 }).sorted(),
+    first: unnumbered(group.first),
+    second: unnumbered(group.second),
     was_kept_apart: group.was_kept_apart,
   })
 }

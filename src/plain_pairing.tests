@@ -20,7 +20,12 @@ data State { groups: List<List<Entry>> = [], refused: List<Entry> = [] }
 pub fn plain_groups(first: [Label], second: [Label], park: Tree) -> List<PlainGroup> {
   ann = first.sorted().map(label => Entry { label, is_first: true })
   ben = second.sorted().map(label => Entry { label, is_first: false })
-  all = if first.sorted() <= second.sorted() { best_first(ann, ben) } else { best_first(ben, ann) }
+  all = if unnumbered(first) <= unnumbered(second) {
+    best_first(ann, ben)
+  } else {
+    best_first(ben, ann)
+  }
+
   compatible = all.filter(((a, b)) => is_kind_of(a, b, park) or is_kind_of(b, a, park))
   solid = compatible.filter(is_solid)
   conflicts = all.filter(overlap => is_solid(overlap) and not compatible.has(overlap))
@@ -47,6 +52,11 @@ pub fn plain_groups(first: [Label], second: [Label], park: Tree) -> List<PlainGr
     second: group.filter(entry => not entry.is_first).map(entry => entry.label).sorted(),
     was_kept_apart: group.size == 1 and state.refused.has(group[0]),
   })
+}
+
+// The labels in order, without the lines that they were on.
+pub fn unnumbered(labels: [Label]) -> List<Label> {
+  labels.map(label => Label { ..label, line: 0 }).sorted()
 }
 
 fn State.is_alone(self, entry: Entry) -> Bool { not @groups.any(group => group.has(entry)) }
