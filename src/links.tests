@@ -22,6 +22,12 @@ test "the same name beats a slightly better fit, but not a far better one" {
   expect find([label("wren", 1, 2)], second).map(link => Int(link.second)) == [2, 1, 0]
 }
 
+test "an exact tie goes to the earlier label, with times that aren't whole seconds" {
+  // The song is a third of the first label, and the second is a third of the song.
+  second = [label("wren", 0, 0.63), label("wren", 0.07, 0.14)]
+  expect find([label("wren", 0, 0.21)], second).map(link => Int(link.second)) == [0, 1]
+}
+
 test "a chirp is solidly in a bout if half of it is" {
   bout = label("wren", 0, 10).patch
   expect is_solid(bout, label("wren", 9.5, 10.5).patch)
