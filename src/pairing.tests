@@ -1,7 +1,7 @@
 import random
 import ./plain_pairing { PlainGroup, plain_groups, unnumbered }
 import ./samples { FewMarks, Mark, crowded_labels, label, labels_of, park, ragged_labels }
-import ./spans { Span }
+import ./spans { Measure, Span }
 
 // Writes each group as the positions of its labels in the two lists, such as "0 1|0".
 fn grouped(first: [Label], second: [Label]) -> List<Text> {
@@ -310,5 +310,34 @@ test "the order of a file's rows doesn't change the groups" (seed: u32) {
     rng.shuffle(edit first)
     rng.shuffle(edit second)
     expect unnumbered_groups(numbered(first), numbered(second), tree) == expected
+  }
+}
+
+fn scaled(labels: [Label], factor: Measure) -> List<Label> {
+  labels.map(one => {
+    Patch { time, pitch } = one.patch
+    Label {
+      ..one,
+      patch: Patch { time: scaled_span(time, factor), pitch: scaled_span(pitch, factor) },
+    }
+  })
+}
+
+// It's exact, since the drawn labels have whole numbers.
+fn scaled_span(span: Span, factor: Measure) -> Span {
+  Span { low: factor * span.low.to_int(:down), high: factor * span.high.to_int(:down) }
+}
+
+// Every rule of pairing is about proportions. So this carries what the plain model shows of whole
+// numbers over to fractions, and to the smallest and largest numbers that a file may have.
+test "the scale of time and pitch doesn't change the groups" (seed: u32) {
+  var rng = random.new(seed)
+  factors: List<Measure> = [0.000001, 0.1, 1.1, 111_111_111.111111]
+  for _ in 0..10 {
+    first = ragged_labels(edit rng) + crowded_labels(edit rng)
+    second = ragged_labels(edit rng) + crowded_labels(edit rng)
+    for factor in factors {
+      expect grouped(scaled(first, factor), scaled(second, factor)) == grouped(first, second)
+    }
   }
 }
