@@ -4,7 +4,10 @@ import ./spans { Patch, Span }
 
 // `first` and `second` are positions in each listener's labels. The stronger a link is, the more
 // alike its labels are.
-pub data Link { first: Size, second: Size, strength: F64 }
+pub data Link { first: Size, second: Size, strength: Int }
+
+// The strength of a link between different names on the very same patch.
+const perfect_fit = 1 << 61
 
 pub spec fn in_time_order(labels: [Label]) -> Bool {
   every j in 0..labels.size {
@@ -74,14 +77,17 @@ fn add_if_overlapping(edit links: List<Link>, first: [Label], second: [Label], i
   a = first[i]
   b = second[j]
   shared = a.patch.shared(b.patch) else return
-  likeness = area(shared) / area(a.patch.hull(b.patch))
 
   // The very same name counts for a lot, but not so much that it beats a far better fit.
-  strength = if a.source == b.source { 2.0 * likeness } else { likeness }
-  links.push(Link { first: i, second: j, strength })
+  weight = if a.source == b.source { 2 * perfect_fit } else { perfect_fit }
+
+  // This is the only step that rounds, so equal scores always tie.
+  strength = area(shared).mul_div(weight, area(a.patch.hull(b.patch)), :floor)
+    else panic("the shared part is no larger than the whole")
+  links.push(Link { first: i, second: j, strength: Int(strength) })
 }
 
-fn area(patch: Patch) -> F64 { F64(patch.time.length()) * F64(patch.pitch.length()) }
+fn area(patch: Patch) -> i128 { i128(patch.time.length().units) * patch.pitch.length().units }
 
 // Whether the overlap is at least half of the shorter label, and half of the narrower one's pitch.
 // A chirp in a bout has that, and one that only grazes the bout's end doesn't.
