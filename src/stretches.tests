@@ -44,6 +44,11 @@ test "doubts are gathered up to exactly 30 seconds, but not if their margins onl
   expect summary([label("wren", 1, 2), label("wren", 4, 5)], []) == ["0-3: 1", "3-6: 1"]
 }
 
+test "a long sound that starts between two doubts doesn't keep them apart" {
+  first = [label("wren", 10, 11), label("traffic", 10.5, 600, :low), label("blackbird", 11, 12)]
+  expect summary(first, []) == ["9-13: 2", "9.5-601: 1"]
+}
+
 test "every sound that one listener marked alone is in one stretch" (
   ann: List<Mark>,
   ben: List<Mark>,
