@@ -100,6 +100,19 @@ pub fn ragged_labels(edit rng: random.Rng) -> List<Label> {
   })
 }
 
+// Several crowds, far enough apart to make more than one stretch.
+pub fn morning(edit rng: random.Rng) -> List<Label> {
+  var made = List<Label>()
+  for _ in 0..6 {
+    crowd = if rng.below(2) == 0 { crowded_labels(edit rng) } else { ragged_labels(edit rng) }
+    for one in delayed(crowd, Measure(rng.below(6) * 25)) {
+      made.push(Label { ..one, line: made.size + 2 })
+    }
+  }
+
+  made
+}
+
 pub fn delayed(labels: [Label], delay: Measure) -> List<Label> {
   labels.map(one => {
     time = Span { low: one.patch.time.low + delay, high: one.patch.time.high + delay }

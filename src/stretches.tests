@@ -1,6 +1,7 @@
+import random
 import ./findings
 import ./labels { Label }
-import ./samples { Mark, label, labels_of, park }
+import ./samples { Mark, label, labels_of, morning, park }
 
 fn stretches_of(first: [Label], second: [Label]) -> List<Stretch> {
   to_hear_again(findings.reconcile(first, second, park(), 0.25))
@@ -60,5 +61,19 @@ test "every sound that one listener marked alone is in one stretch" (
     holders = stretches.filter(stretch => stretch.doubts.has(finding))
     expect holders.size == 1
     expect holders[0].time.low <= time.low and time.high <= holders[0].time.high
+  }
+}
+
+test "stretches are as short as their doubts allow, and no two could be one" (seed: u32) {
+  var rng = random.new(seed)
+  found = stretches_of(morning(edit rng), morning(edit rng))
+  for at, one in found {
+    times = one.doubts.flat_map(doubt => doubt.group.labels()).map(marked => marked.patch.time)
+    expect times.map(time => max(time.low - 1, 0)).min() == one.time.low
+    expect times.map(time => time.high + 1).max() == one.time.high
+    expect one.doubts.size == 1 or one.time.length() <= 30
+    for other in found[..at] {
+      expect not one.time.overlaps(other.time) or one.time.hull(other.time).length() > 30
+    }
   }
 }

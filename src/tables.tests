@@ -1,9 +1,7 @@
 import random
 import ./labels { Label }
-import ./samples {
-  FewMarks, crowded_labels, delayed, label, labels_of, park, ragged_labels, review_of,
-}
-import ./spans { Measure }
+import ./samples { FewMarks, label, labels_of, morning, park, review_of }
+import ./spans
 import ./tree { Tree }
 
 fn expect_agreed_reads_back(review: Review) {
@@ -74,19 +72,6 @@ test "exchanging the files changes only the order in the tables" (ann: FewMarks,
 test "exchanging the files changes only the order in a crowd's tables" (seed: u32) {
   var rng = random.new(seed)
   expect_exchange_changes_only_the_order(morning(edit rng), morning(edit rng), park())
-}
-
-// Several crowds, far enough apart to make more than one stretch.
-fn morning(edit rng: random.Rng) -> List<Label> {
-  var made = List<Label>()
-  for _ in 0..6 {
-    crowd = if rng.below(2) == 0 { crowded_labels(edit rng) } else { ragged_labels(edit rng) }
-    for one in delayed(crowd, Measure(rng.below(6) * 25)) {
-      made.push(Label { ..one, line: made.size + 2 })
-    }
-  }
-
-  made
 }
 
 test "the groups table has each label once, as its listener wrote it" (seed: u32) {
