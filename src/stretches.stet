@@ -49,9 +49,10 @@ pub fn to_hear_again(findings: [Finding]) -> List<Stretch> {
     if not is_in_doubt(finding) { continue }
 
     time = with_margin(finding.group.extent().time)
-    if edit found.last() is some(latest) and can_gather(latest.time, time) {
-      latest.time = latest.time.hull(time)
-      latest.doubts.push(finding)
+    if find_room(found, time) is some(index) {
+      edit home = found[index]
+      home.time = home.time.hull(time)
+      home.doubts.push(finding)
     } else {
       found.push(Stretch { time, doubts: [finding] })
     }
@@ -63,6 +64,12 @@ pub fn to_hear_again(findings: [Finding]) -> List<Stretch> {
 // The recording starts at 0. Its length isn't known, so a margin may run past its end.
 fn with_margin(time: Span) -> Span {
   Span { low: max(time.low - margin, 0), high: time.high + margin }
+}
+
+// The latest stretch that can take in this time. It may not be the last, which may be a long sound.
+fn find_room(found: [Stretch], time: Span) -> Size? {
+  too_early = found.partition_point(stretch => stretch.time.low < time.high - max_gathered)
+  too_early + try found[too_early..].find_last_where(stretch => can_gather(stretch.time, time))
 }
 
 fn can_gather(a: Span, b: Span) -> Bool { a.overlaps(b) and a.hull(b).length() <= max_gathered }
