@@ -40,6 +40,12 @@ test "names in one group are only compared if their labels overlap" {
   expect differences(first, second) == ["specificity, grouping"]
 }
 
+test "two birds in a chorus aren't confused if they only graze, or one is a stray chirp" {
+  chorus = label("bird", 0, 600)
+  other = each(label("blackbird", 11.99, 14), label("blackbird", 5, 100))
+  expect differences([chorus, label("wren", 10, 12)], [chorus, other]) == ["specificity, grouping"]
+}
+
 fn confusion(first: Str, second: Str, difference: Difference, sounds: Int) -> Confusion {
   Confusion {
     names: NamePair { first: category(first), second: category(second) },
