@@ -1,4 +1,6 @@
-import ./samples { category, label, park }
+import random
+import ./samples { category, label, morning, park, ragged_labels }
+import ./spans { Patch, Span }
 
 fn differences(first: [Label], second: [Label]) -> List<Text> {
   reconcile(first, second, park(), 0.25)
@@ -44,6 +46,43 @@ test "two birds in a chorus aren't confused if they only graze, or one is a stra
   chorus = label("bird", 0, 600)
   other = each(label("blackbird", 11.99, 14), label("blackbird", 5, 100))
   expect differences([chorus, label("wren", 10, 12)], [chorus, other]) == ["specificity, grouping"]
+}
+
+fn has_confusion(first: [Label], second: [Label]) -> Bool {
+  reconcile(first, second, park(), 0.25).any(finding => finding.differences.has(:confusion))
+}
+
+test "a chorus that both listeners marked neither makes a confusion nor hides one" (seed: u32) {
+  var rng = random.new(seed)
+  everything = Span { low: 0, high: 600 }
+  chorus = Label { ..label("bird", 0, 1), patch: Patch { time: everything, pitch: everything } }
+  for _ in 0..20 {
+    wrens = songs_of("wren", edit rng)
+    blackbirds = songs_of("blackbird", edit rng)
+    expect has_confusion(wrens + [chorus], blackbirds + [chorus])
+      == has_confusion(wrens, blackbirds)
+  }
+}
+
+// They all have some pitch in common, so that none is kept out of a group.
+fn songs_of(name: Str, edit rng: random.Rng) -> List<Label> {
+  source = category(name)
+  ragged_labels(edit rng).first_items(3).map(one => {
+    pitch = Span { ..one.patch.pitch, high: max(one.patch.pitch.high, 5) }
+    Label { ..one, source, patch: Patch { ..one.patch, pitch } }
+  })
+}
+
+test "a label that's grouped only with conflicting names is always in a confusion" (seed: u32) {
+  tree = park()
+  var rng = random.new(seed)
+  for finding in reconcile(morning(edit rng), morning(edit rng), tree, 0.25) {
+    for group in [finding.group, finding.group.mirrored()] {
+      is_contradicted = not group.second.is_empty()
+        and group.first.any(a => group.second.all(b => not tree.are_compatible(a.source, b.source)))
+      expect finding.differences.has(:confusion) or not is_contradicted
+    }
+  }
 }
 
 fn confusion(first: Str, second: Str, difference: Difference, sounds: Int) -> Confusion {
