@@ -68,6 +68,9 @@
   the gaps between chirps. Names with no category in common get no agreed label.
 - A group can have several differences. It differs in grouping if either listener has more than one
   label in it. Timing compares each listener's first start and last end.
+- Within a group, conflicting names are only a confusion if their overlap is solid. If both labels
+  also overlap a compatible name there, as in a chorus that both listeners marked, then each has to
+  be a third covered too, as for pairing.
 - The confusions table counts groups, not chirps, and keeps who said which name. Conflicting names
   come before names that are only more or less specific, and then the commonest come first. Ties
   follow the first listener's name down the tree, so exchanging the files can reorder them.

@@ -25,7 +25,7 @@ pub data Finding {
   agreed: Agreed?,
   // It's empty if the listeners agree in full.
   differences: List<Difference>,
-  // Each pair of different names on overlapping labels, once.
+  // Each pair of different names for one sound, once.
   name_pairs: List<NamePair>,
 }
 
@@ -57,7 +57,7 @@ fn examine(group: Group, tree: Tree, tolerance: Measure) -> Finding {
   claim result.group == group and result.agreed == agreement.agreed_label(group, tree)
   claim result.tells_lone_sounds_apart()
 
-  name_pairs = find_name_pairs(group)
+  name_pairs = find_name_pairs(group, tree)
   Finding {
     group,
     agreed: agreement.agreed_label(group, tree),
@@ -66,13 +66,11 @@ fn examine(group: Group, tree: Tree, tolerance: Measure) -> Finding {
   }
 }
 
-fn find_name_pairs(group: Group) -> List<NamePair> {
+fn find_name_pairs(group: Group, tree: Tree) -> List<NamePair> {
   var pairs = Set<NamePair>()
-  for a in group.first {
-    for b in group.second {
-      if a.source != b.source and a.patch.overlaps(b.patch) {
-        _ = pairs.add(NamePair { first: a.source, second: b.source })
-      }
+  for (a, b) in pairing.matches_in(group, tree) {
+    if a.source != b.source {
+      _ = pairs.add(NamePair { first: a.source, second: b.source })
     }
   }
 

@@ -116,13 +116,13 @@ fn admitted(round: Round, edges: [Edge], by_slot: [Label], tree: Tree) -> List<E
   match round {
     :in_bout => confused_in_bouts(edges.filter(edge => is_solid(edge, by_slot)), by_slot, tree)
     :solid => edges.filter(edge => is_compatible(edge, by_slot, tree) and is_solid(edge, by_slot))
-    :confused => {
-      conflicts =
-        edges.filter(edge => not is_compatible(edge, by_slot, tree) and is_solid(edge, by_slot))
-      well_covered(conflicts, by_slot)
-    }
+    :confused => well_covered(solid_conflicts(edges, by_slot, tree), by_slot)
     :grazing => edges.filter(edge => is_compatible(edge, by_slot, tree))
   }
+}
+
+fn solid_conflicts(edges: [Edge], by_slot: [Label], tree: Tree) -> List<Edge> {
+  edges.filter(edge => not is_compatible(edge, by_slot, tree) and is_solid(edge, by_slot))
 }
 
 fn is_compatible(edge: Edge, by_slot: [Label], tree: Tree) -> Bool {
@@ -229,4 +229,20 @@ fn well_covered(edges: [Edge], by_slot: [Label]) -> List<Edge> {
   edges.filter(edge => {
     covered.has((edge.a, by_slot[edge.b].source)) and covered.has((edge.b, by_slot[edge.a].source))
   })
+}
+
+// The labels in a group whose names are about the same sound, with the first listener's first. Two
+// birds can overlap by chance in a chorus that both listeners marked. So names that conflict need
+// the evidence that would pair them, unless one of the labels is only there for a conflict.
+pub fn matches_in(group: Group, tree: Tree) -> List<(Label, Label)> {
+  (first, second) = (group.first.sorted(), group.second.sorted())
+  by_slot = first + second
+  edges = links.find(first, second).map(link => Edge { a: link.first, b: first.size + link.second })
+  compatible = edges.filter(edge => is_compatible(edge, by_slot, tree))
+  explained = Set.of(compatible.flat_map(edge => [edge.a, edge.b]))
+  conflicts = solid_conflicts(edges, by_slot, tree)
+  unexplained = conflicts.filter(edge => not (explained.has(edge.a) and explained.has(edge.b)))
+  (compatible + well_covered(conflicts, by_slot) + unexplained).map(
+    edge => (by_slot[edge.a], by_slot[edge.b])
+  )
 }
