@@ -1,5 +1,5 @@
 // Decides which labels are about the same sound.
-part proofs/pairing
+part proofs/matches, proofs/pairing
 
 import ./board { Board, Edge }
 import ./groups { Group, is_partition }
@@ -13,6 +13,7 @@ import ./tree { Category, Tree }
 pub fn group_labels(first: [Label], second: [Label], tree: Tree) -> List<Group> {
   claim is_partition(result, first, second)
   claim no_song_is_taken(result, tree)
+  claim no_match_is_missed(result, tree)
 
   // An exact tie has to go one way or the other. Putting the two lists in order by what they hold
   // makes it go the same way whichever was given first, and whatever lines the labels are on.
@@ -23,7 +24,27 @@ pub fn group_labels(first: [Label], second: [Label], tree: Tree) -> List<Group> 
   exchanged = group_sorted(b, a, tree)
   found = exchanged.map(group => group.mirrored())
   proof mirroring_takes_no_song(exchanged, found, tree)
+  proof mirroring_misses_no_match(exchanged, found, tree)
   found
+}
+
+// If the listeners' labels overlap, and one name is the other or a kind of it, they aren't both
+// left alone. So a difference in timing or specificity is never taken for two missed sounds.
+pub spec fn no_match_is_missed(found: [Group], tree: Tree) -> Bool {
+  every a: Label, b: Label {
+    if is_left_alone(a, true, found) and is_left_alone(b, false, found) {
+      not could_match(a, b, tree)
+    }
+  }
+}
+
+spec fn is_left_alone(label: Label, is_first: Bool, found: [Group]) -> Bool {
+  any group in found { group.is_one_sided() and group.has(label, is_first) }
+}
+
+spec fn could_match(a: Label, b: Label, tree: Tree) -> Bool {
+  a.patch.meets(b.patch)
+    and (tree.is_kind_of(a.source, b.source) or tree.is_kind_of(b.source, a.source))
 }
 
 pub proof fn exchanging_files_keeps_groups(first: [Label], second: [Label], tree: Tree) {
@@ -64,6 +85,7 @@ fn group_sorted(first: [Label], second: [Label], tree: Tree) -> List<Group> {
   proved require links.in_time_order(first) and links.in_time_order(second)
   claim is_partition(result, first, second)
   claim no_song_is_taken(result, tree)
+  claim no_match_is_missed(result, tree)
 
   var board = Board.new(first, second)
   var edges =
@@ -73,6 +95,7 @@ fn group_sorted(first: [Label], second: [Label], tree: Tree) -> List<Group> {
 
     // Each round relies on what the ones before it left, so their order matters to the proof.
     invariant is_fair_after(at, board, tree)
+    invariant if at > Int(Round.grazing) { no_match_is_open(board, tree) }
 
     edges.retain(edge => board.is_alone(edge.a) and board.is_alone(edge.b))
     play(round, edit board, edges, tree)
@@ -81,6 +104,7 @@ fn group_sorted(first: [Label], second: [Label], tree: Tree) -> List<Group> {
   spec finished = board
   found = board.finish()
   proof fair_board_takes_no_song(finished, found, tree)
+  proof finished_board_misses_no_match(finished, found, tree)
   found
 }
 
@@ -90,6 +114,7 @@ fn play(round: Round, edit board: Board, edges: [Edge], tree: Tree) {
   proved require is_fair_after(Int(round), board, tree)
   claim board.follows(old board)
   claim is_fair_after(Int(round) + 1, board, tree)
+  claim if round is :grazing { no_match_is_open(board, tree) }
 
   chosen = admitted(round, edges, board.by_slot, tree)
   spec all = chosen
@@ -102,11 +127,24 @@ fn play(round: Round, edit board: Board, edges: [Edge], tree: Tree) {
 
   // A label that's still alone was refused by all of its namesakes, so a long label may have it.
   spec halfway = board
+  prove every edge in all {
+    if is_open(edge, board) { held.has(edge) }
+  }
+
   held.retain(edge => board.is_alone(shorter(edge, board.by_slot)))
+  prove every edge in all {
+    if is_open(edge, board) { held.has(edge) }
+  }
+
   board.pair_and_join(held)
   proof stays_fair(halfway, held, board, tree)
   prove if round is :in_bout { taken_namesakes_are_blocked(board, tree) } by {
     early_confusions_block(start, edges, all, board, tree)
+  }
+
+  prove every edge in all { not is_open(edge, board) }
+  prove if round is :grazing { no_match_is_open(board, tree) } by {
+    grazing_leaves_no_match(start, edges, all, board, tree)
   }
 }
 
@@ -152,6 +190,7 @@ fn dwarfs(long: Label, short: Label) -> Bool {
 fn hold_back_for_namesakes(take edges: List<Edge>, by_slot: [Label]) -> (List<Edge>, List<Edge>) {
   claim are_ready(result.0, old edges, by_slot)
   claim every edge in result.1 { (old edges).has(edge) }
+  claim every edge in old edges { result.0.has(edge) or result.1.has(edge) }
 
   var has_namesake = List.filled(by_slot.size, false)
   for at, edge in edges {

@@ -68,7 +68,10 @@ spec fn admits(round: Round, edges: [Edge], chosen: [Edge], by_slot: [Label], tr
     :solid => every edge in edges {
       if joins_namesakes(edge, by_slot) { chosen.has(edge) }
     }
-    :confused | :grazing => true
+    :confused => true
+    :grazing => every edge in edges {
+      if joins_a_match(edge, by_slot, tree) { chosen.has(edge) }
+    }
   }
 }
 
