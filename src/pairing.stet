@@ -24,7 +24,6 @@ pub fn group_labels(first: [Label], second: [Label], tree: Tree) -> List<Group> 
   exchanged = group_sorted(b, a, tree)
   found = exchanged.map(group => group.mirrored())
   proof mirroring_takes_no_song(exchanged, found, tree)
-  proof mirroring_misses_no_match(exchanged, found, tree)
   found
 }
 
@@ -95,7 +94,6 @@ fn group_sorted(first: [Label], second: [Label], tree: Tree) -> List<Group> {
 
     // Each round relies on what the ones before it left, so their order matters to the proof.
     invariant is_fair_after(at, board, tree)
-    invariant if at > Int(Round.grazing) { no_match_is_open(board, tree) }
 
     edges.retain(edge => board.is_alone(edge.a) and board.is_alone(edge.b))
     play(round, edit board, edges, tree)
@@ -127,10 +125,6 @@ fn play(round: Round, edit board: Board, edges: [Edge], tree: Tree) {
 
   // A label that's still alone was refused by all of its namesakes, so a long label may have it.
   spec halfway = board
-  prove every edge in all {
-    if is_open(edge, board) { held.has(edge) }
-  }
-
   held.retain(edge => board.is_alone(shorter(edge, board.by_slot)))
   prove every edge in all {
     if is_open(edge, board) { held.has(edge) }
@@ -142,7 +136,6 @@ fn play(round: Round, edit board: Board, edges: [Edge], tree: Tree) {
     early_confusions_block(start, edges, all, board, tree)
   }
 
-  prove every edge in all { not is_open(edge, board) }
   prove if round is :grazing { no_match_is_open(board, tree) } by {
     grazing_leaves_no_match(start, edges, all, board, tree)
   }

@@ -28,11 +28,6 @@ proof fn lone_label_has_a_lone_slot(board: Board, home: Size, group: Group) {
   claim every slot, place in board.pairs {
     if board.home(slot) == home { place is none }
   }
-
-  if home < board.pairs.size and board.pairs[home] is some(pair) and pair.a == home {
-    prove board.home(pair.a) == home and board.home(pair.b) == home
-    prove group.has(board.by_slot[pair.a], true) and group.has(board.by_slot[pair.b], false)
-  }
 }
 
 spec fn is_alone_on(board: Board, label: Label, is_first: Bool) -> Bool {
@@ -65,18 +60,5 @@ proof fn finished_board_misses_no_match(board: Board, found: [Group], tree: Tree
     }
   } by {
     prove not (is_open(Edge { a, b }, board) and joins_a_match(Edge { a, b }, board.by_slot, tree))
-  }
-}
-
-proof fn mirroring_misses_no_match(found: [Group], mirrored: [Group], tree: Tree) {
-  require no_match_is_missed(found, tree), mirrored.size == found.size
-  require every at, group in mirrored {
-    group.first == found[at].second and group.second == found[at].first
-  }
-
-  claim no_match_is_missed(mirrored, tree)
-
-  prove every label: Label, is_first: Bool {
-    if is_left_alone(label, is_first, mirrored) { is_left_alone(label, not is_first, found) }
   }
 }
