@@ -12,7 +12,24 @@
   a short blackbird that both marked. If Ben's long "bird" takes the wren, the thrush is missed.
 - **Should two chirps be confused if each lies in a bout of its own name?** They are, since an early
   confusion comes before any far longer label. Say that Ann marks a wren's chirps and a blackbird's
-  bout, and Ben the reverse, in one pitch range. Two chirps that coincide become a confusion.
+  bout, and Ben the reverse, in one pitch range. Two chirps that coincide become a confusion. With
+  ten chirps in each of two 20-second bouts, that happens two or three times. The alternative is to
+  leave a chirp to its namesake first.
+- **Should the gaps between a few short sounds count as covering a long one?** They do. So two coos
+  five minutes apart are confused with ten minutes of "traffic". A lone coo between them is too, even
+  if those two go to other confusions. The alternative is a limit on the gaps.
+- **Should a long "bird" hide a confusion between a bout and its chirps?** It does, since an early
+  confusion needs labels of much the same length. If Ann marks "bird" and a wren's bout in it, then
+  Ben's robin chirps go to the "bird", and the wren is missed. They could be confused with the wren.
+- **Should a song that one listener missed join a confusion over it?** It does, if they share a pitch
+  range. Ann's blackcap and wren against Ben's garden warbler agree on "bird", with two pairs of
+  confused names. The alternative is "warbler" and a missed wren, as the nearer name in the tree.
+- **Is a sliver of shared pitch enough?** It is. Labels at 300-4001 Hz and 4000-9000 Hz agree on
+  4000-4001 Hz, and aren't heard again, since pitch isn't a kind of difference. It could be a doubt.
+- **Should an agreed label span any gap?** It does. Ten minutes of "bird" against one song near each
+  end agree on almost ten minutes, with nothing to hear again. It could be cut at long gaps.
+- **Should equally common confusions keep their order when the files are exchanged?** They don't, so
+  `--top` may cut a different one. They could be sorted without regard to who said which name.
 
 ## What must always hold
 1. An agreed label never names a sound more specifically than both of us did, and never sticks out
@@ -34,9 +51,11 @@
 - A labels file is UTF-8, split by commas, tabs, semicolons or bars. Its columns may be in any order
   or case. Other columns and blank rows are ignored. Any other row has to be as wide as the header,
   and a cell with a `"` in it has to be quoted, whatever the separator.
-- Numbers use a decimal point, run from 0 to a trillion, and are rounded to six places.
+- Numbers use a decimal point, run from 0 to a trillion, and are rounded to six places. One that
+  needs rounding is only sure to keep its first 15 digits.
 - A label has to end after it starts, have `high` above `low`, and name a source in the tree.
-- The first mistake stops the command, which names its file and line.
+- The first mistake stops the command, which names its file and line. A file that isn't UTF-8 counts
+  as unreadable, so only the file is named.
 - Listeners are named after their files, or "first" and "second" if the names would be the same.
 
 ### Grouping
