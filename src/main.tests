@@ -113,9 +113,22 @@ test "a stretch gives each kind of reason" with scenarios {
   })
 }
 
+const small_tree = """
+  bird
+    thrush
+      blackbird
+      song thrush
+    warbler
+      blackcap
+    robin
+    wren
+    wood pigeon
+  traffic
+  """
+
 fn with_labels(ann_rows: [Str], ben_rows: [Str], scene: fn()) {
   with_example(() => {
-    write_file("sounds.txt", "bird\n  thrush\n    blackbird\n    song thrush\n  robin\n  wren\n")
+    write_file("sounds.txt", small_tree)
     write_file("ann.csv", "start,end,low,high,source\n" + ann_rows.join("\n"))
     write_file("ben.csv", "start,end,low,high,source\n" + ben_rows.join("\n"))
     scene()
@@ -249,6 +262,45 @@ test "a same-name overlap that isn't solid doesn't keep a song from a long label
     """
   with_labels(ann_rows, ben_rows, () => {
     expect run_command("sounds.txt ann.csv ben.csv --csv groups") == printed(expected)
+  })
+}
+
+test "two birds' songs that coincide each join their own bout" with scenarios {
+  ann_rows = [
+    "0,2,3500,9000,wren", "9,11,3500,9000,wren", "18,20,3500,9000,wren", "4,24,1500,7000,blackbird",
+  ]
+  ben_rows = [
+    "0,20,3500,9000,wren", "4,6,1500,7000,blackbird", "9,11,1500,7000,blackbird",
+    "22,24,1500,7000,blackbird",
+  ]
+  expected = """
+    start,end,low,high,source,group,differences
+    0,20,3500,9000,wren,1,grouping
+    4,24,1500,7000,blackbird,2,grouping
+    """
+  with_labels(ann_rows, ben_rows, () => {
+    expect run_command("sounds.txt ann.csv ben.csv --csv agreed") == printed(expected)
+  })
+}
+
+test "one namesake stops an early confusion, and songs with none are still confused"
+    with scenarios {
+  ann_rows = [
+    "0,2,3500,9000,wren", "9,11,3500,9000,wren", "18,20,3500,9000,wren", "4,24,1500,7000,thrush",
+    "100,200,2000,8000,bird", "110,112,3500,9000,wren",
+  ]
+  ben_rows = [
+    "0,20,3500,9000,wren", "4,6,1500,7000,blackbird", "9,11,1500,7000,blackbird",
+    "22,24,1500,7000,blackbird", "110,112,3500,9000,robin",
+  ]
+  expected = """
+    start,end,low,high,source,group,differences
+    0,20,3500,9000,wren,1,grouping
+    4,24,1500,7000,thrush,2,"specificity, grouping"
+    110,112,3500,9000,bird,4,confusion
+    """
+  with_labels(ann_rows, ben_rows, () => {
+    expect run_command("sounds.txt ben.csv ann.csv --csv agreed") == printed(expected)
   })
 }
 

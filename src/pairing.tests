@@ -119,10 +119,10 @@ test "a song that pitch keeps from its namesake doesn't join by a chain of overl
   expect grouped(first, second) == ["2|1 2", "1|", "0|0"]
 }
 
-test "a long label may have a bout whose namesake was paired in a confusion" {
+test "a chirp isn't confused away from its bout, to leave the bout to a long label" {
   first = [label("wren", 10, 20), label("blackbird", 12, 13)]
   second = [label("bird", 0, 600), label("wren", 12, 13)]
-  expect grouped(first, second) == ["0|0", "1|1"]
+  expect grouped(first, second) == ["1|0", "0|1"]
 }
 
 test "a long label that has left a song to its namesake can still be paired with another" {
@@ -139,11 +139,10 @@ test "leaving a song to its namesake doesn't free a label for an early confusion
   expect grouped([song, label("wren", 0, 10)], second) == ["|1", "1|2", "0|0"]
 }
 
-// So is this.
-test "two birds' chirps on one patch are confused, though each has a bout of its own name" {
+test "two birds' chirps on one patch aren't confused if each has a bout of its own name" {
   first = [label("blackbird", 0, 10), label("wren", 0, 1), label("wren", 4, 5)]
   second = [label("wren", 0, 9), label("blackbird", 4, 5), label("blackbird", 9, 10)]
-  expect grouped(first, second) == ["1|0", "0|2", "2|1"]
+  expect grouped(first, second) == ["1 2|0", "0|1 2"]
 }
 
 test "empty and identical files" {
