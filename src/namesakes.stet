@@ -1,5 +1,6 @@
-// The rule on long labels, stated about the finished groups: a far longer label of another name
-// never takes a sound away from a label of its own name that could have had it.
+// The rule on namesakes, stated about the finished groups: a label of another name never takes a
+// sound from its namesake by a confusion, or by being far longer, unless separate pitch ranges keep
+// the sound from that namesake.
 //
 // Only claims use this. It shares no helper with the code, so that one slip can't change both.
 import ./groups { Group, clash }
@@ -25,61 +26,41 @@ pub spec fn is_built_on(group: Group, a: Label, b: Label, groups: [Group], tree:
 // `a` is the first listener's, and `b` is the second's.
 pub spec fn is_fair(a: Label, b: Label, groups: [Group], tree: Tree) -> Bool {
   a.patch.meets(b.patch)
-    and not (could_take(b, a) and is_wanted(a, true, groups, tree))
-    and not (could_take(a, b) and is_wanted(b, false, groups, tree))
+    and not (could_take(b, a, tree) and is_wanted(a, true, groups))
+    and not (could_take(a, b, tree) and is_wanted(b, false, groups))
 }
 
 // A namesake could have had this song. `is_first` says which listener marked the song.
-pub spec fn is_wanted(song: Label, is_first: Bool, groups: [Group], tree: Tree) -> Bool {
+pub spec fn is_wanted(song: Label, is_first: Bool, groups: [Group]) -> Bool {
   any group in groups {
-    any namesake: Label { could_have(group, namesake, song, is_first, tree) }
+    any namesake: Label { could_have(group, namesake, song, is_first) }
   }
 }
 
-pub spec fn could_have(
-  group: Group,
-  namesake: Label,
-  song: Label,
-  is_first: Bool,
-  tree: Tree,
-) -> Bool {
+// Only a clash in pitch can keep a song out of its namesake's group.
+pub spec fn could_have(group: Group, namesake: Label, song: Label, is_first: Bool) -> Bool {
   group.has(namesake, not is_first)
     and are_namesakes(song, namesake)
     and every one: Label, one_is_first: Bool {
-      if group.has(one, one_is_first) {
-        not is_in_the_way(one, one_is_first == is_first, namesake, song, tree)
-      }
+      if group.has(one, one_is_first) { not clash(song, one) }
     }
 }
 
-// The two ways in which a label in a namesake's group can keep a song out of it: a clash in pitch,
-// or a confusion with a namesake that's far shorter than the song.
-pub spec fn is_in_the_way(
-  one: Label,
-  is_by_songs_listener: Bool,
-  namesake: Label,
-  song: Label,
-  tree: Tree,
-) -> Bool {
-  clash(song, one)
-    or (is_by_songs_listener
-      and is_far_longer(song, namesake)
-      and are_confused(one, namesake, tree))
+// The rival has to leave this song to any namesake that wants it.
+pub spec fn could_take(rival: Label, song: Label, tree: Tree) -> Bool {
+  is_long_rival(rival, song) or names_conflict(rival, song, tree)
 }
 
-pub spec fn could_take(long: Label, song: Label) -> Bool {
+pub spec fn is_long_rival(long: Label, song: Label) -> Bool {
   long.source != song.source and is_far_longer(long, song)
+}
+
+pub spec fn names_conflict(a: Label, b: Label, tree: Tree) -> Bool {
+  not (tree.is_kind_of(a.source, b.source) or tree.is_kind_of(b.source, a.source))
 }
 
 pub spec fn are_namesakes(a: Label, b: Label) -> Bool {
   a.source == b.source and overlap_solidly(a.patch, b.patch)
-}
-
-// They give conflicting names to sounds that overlap and are of much the same length.
-pub spec fn are_confused(a: Label, b: Label, tree: Tree) -> Bool {
-  not (tree.is_kind_of(a.source, b.source) or tree.is_kind_of(b.source, a.source))
-    and a.patch.meets(b.patch)
-    and not (is_far_longer(a, b) or is_far_longer(b, a))
 }
 
 pub spec fn is_far_longer(long: Label, short: Label) -> Bool {

@@ -5,7 +5,7 @@ import ./board { Board, Edge }
 import ./groups { Group, is_partition }
 import ./labels { Label }
 import ./links
-import ./namesakes { are_confused, are_namesakes, could_take, no_song_is_taken }
+import ./namesakes { are_namesakes, could_take, is_long_rival, no_song_is_taken }
 import ./spans { Patch }
 import ./tree { Category, Tree }
 
@@ -130,10 +130,11 @@ fn play(round: Round, edit board: Board, edges: [Edge], tree: Tree) {
     if is_open(edge, board) { held.has(edge) }
   }
 
+  proof other_rounds_are_fair(round, start, edges, all, board, tree)
   board.pair_and_join(held)
   proof stays_fair(halfway, held, board, tree)
-  prove if round is :in_bout { taken_namesakes_are_blocked(board, tree) } by {
-    early_confusions_block(start, edges, all, board, tree)
+  prove if round is :in_bout { namesakes_are_alone(board) } by {
+    early_confusions_leave_namesakes(start, edges, all, board, tree)
   }
 
   prove if round is :grazing { no_match_is_open(board, tree) } by {
@@ -214,9 +215,7 @@ fn hold_back_for_namesakes(take edges: List<Edge>, by_slot: [Label]) -> (List<Ed
 // same song is a confusion. Without this round it would join the long label, and the wren look
 // missed.
 fn confused_in_bouts(solid: [Edge], by_slot: [Label], tree: Tree) -> List<Edge> {
-  claim every edge in result {
-    solid.has(edge) and is_early_confusion(edge, solid, by_slot, tree)
-  }
+  claim every edge in result { solid.has(edge) and takes_no_namesake(edge, solid, by_slot) }
 
   var in_bout = Set<Size>(), spoken_for = Set<Size>()
   compatible = solid.filter(edge => is_compatible(edge, by_slot, tree))

@@ -190,8 +190,8 @@ test "a label that the other listener plainly marked too is never missed" (
   alone = found.filter(group => group.first.is_empty()).flat_map(group => group.labels())
   for a in missed.flat_map(group => group.labels()) {
     for b in second.filter(other => tree.are_compatible(a.source, other.source)) {
-      // A far shorter label may be explained by another name that was given to just that sound.
-      is_explained = a.patch.time.length() > b.patch.time.length() * 3 and found.any(group => {
+      // A far shorter label of another name may be explained by a confusion over just that sound.
+      is_explained = is_far_longer(a, b) and a.source != b.source and found.any(group => {
         group.second.has(b)
           and group.first.any(one => not tree.are_compatible(one.source, b.source))
       })
@@ -213,18 +213,16 @@ fn is_far_longer(long: Label, short: Label) -> Bool {
 
 // Whether one of the other listener's labels has this song's name and could have had it, judging
 // only by the finished groups. The song is the first listener's.
-fn has_willing_namesake(song: Label, found: [Group], tree: Tree) -> Bool {
+fn has_willing_namesake(song: Label, found: [Group]) -> Bool {
   found.any(group => {
     is_separate = group.labels().any(one => {
       one.patch.time.overlaps(song.patch.time) and not one.patch.pitch.overlaps(song.patch.pitch)
     })
 
-    not is_separate and group.second.any(other => {
-      // A confusion only comes first if the namesake is far shorter than the song.
-      is_confused = is_far_longer(song, other)
-        and group.first.any(one => not tree.are_compatible(one.source, other.source))
-      other.source == song.source and links.is_solid(song.patch, other.patch) and not is_confused
-    })
+    not is_separate
+      and group.second.any(
+        one => one.source == song.source and links.is_solid(song.patch, one.patch)
+      )
   })
 }
 
@@ -236,8 +234,9 @@ fn expect_no_song_taken(found: [Group], tree: Tree) {
     var fair = List<(Label, Label)>()
     for a in group.first {
       for b in group.second {
-        is_taken = (is_far_longer(b, a) and has_willing_namesake(a, found, tree))
-          or (is_far_longer(a, b) and has_willing_namesake(b, mirrored, tree))
+        is_conflict = not tree.are_compatible(a.source, b.source)
+        is_taken = ((is_conflict or is_far_longer(b, a)) and has_willing_namesake(a, found))
+          or ((is_conflict or is_far_longer(a, b)) and has_willing_namesake(b, mirrored))
         if a.patch.overlaps(b.patch) and (a.source == b.source or not is_taken) {
           fair.push((a, b))
         }
@@ -250,11 +249,14 @@ fn expect_no_song_taken(found: [Group], tree: Tree) {
   }
 }
 
-test "a far longer label never takes a song from its namesake" (ann: List<Mark>, ben: List<Mark>) {
+test "no confusion or far longer label takes a song from its namesake" (
+  ann: List<Mark>,
+  ben: List<Mark>,
+) {
   expect_no_song_taken(group_labels(labels_of(ann), labels_of(ben), park()), park())
 }
 
-test "a far longer label never takes a song from its namesake in a crowd" (seed: u32) {
+test "no confusion or far longer label takes a song from its namesake in a crowd" (seed: u32) {
   tree = park()
   var rng = random.new(seed)
   for _ in 0..100 {

@@ -111,11 +111,13 @@ fn is_solid(overlap: Overlap) -> Bool {
     and in_pitch(a, b) >= min(width(a), width(b)) / 2.0
 }
 
-// Much the same short sound, where the only better home for either is a far longer label.
+// Much the same short sound, where neither label has a namesake, and the only better home for
+// either is a far longer label.
 fn is_hidden_confusion(overlap: Overlap, solid: [Overlap]) -> Bool {
   (a, b) = overlap
   homes = [a, b].flat_map(one => partners(one, solid).map(home => (home, one)))
   not homes.is_empty()
+    and not homes.any(((home, one)) => home.label.source == one.label.source)
     and homes.all(((home, one)) => is_far_longer(home, one))
     and is_a_third_under(a, [b])
     and is_a_third_under(b, [a])

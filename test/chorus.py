@@ -41,9 +41,9 @@ def plant(shares_pitch):
         bar, bird = divmod(sound, 3)
         kind, at = rng.choice(KINDS), bar * 5 + rng.random()
         sides, agreed = marks(kind, at, bird)
-        if shares_pitch and kind in ("missed", "grouping"):
-            # The listeners take turns by bar. Two birds' lone songs or chirps on much the same
-            # patch, one from each listener, would be a confusion, as src/pairing.tests shows.
+        if shares_pitch and kind == "missed":
+            # The listeners take turns by bar. Two birds' lone songs on much the same patch, one
+            # from each listener, would be a confusion.
             if bar % 2:
                 sides.reverse()
         else:

@@ -1,9 +1,10 @@
 // Why no song is taken from its namesake.
 //
-// A song is free once each of its namesakes is in a group with a label that's in the way. Groups
-// only grow, so it then stays free. A far longer label of another name only ever gets a free song:
-// - The first round pairs no far longer label, and any namesake that it takes is in a confusion.
-// - The second tries all the other namesakes first, so a song that's still alone is free.
+// A song is free once each of its namesakes is in a group that refuses it for a clash in pitch.
+// Groups only grow, so it then stays free. A rival, which is a label with a conflicting name or a
+// far longer one of another name, only ever gets a free song:
+// - The first round takes no label that has a namesake.
+// - The second tries all the namesakes first, so a song that's still alone is free.
 // - Later rounds only have those songs left.
 part of pairing
 
@@ -41,33 +42,22 @@ spec fn has_namesake_in(edges: [Edge], slot: Int, by_slot: [Label]) -> Bool {
 // The end that a far longer label of another name would get, if the other end is one.
 spec fn at_risk(edge: Edge, by_slot: [Label]) -> Size? {
   if not is_within(edge, by_slot) { return none }
-  if could_take(by_slot[edge.b], by_slot[edge.a]) { return edge.a }
-  if could_take(by_slot[edge.a], by_slot[edge.b]) { edge.b } else { none }
+  if is_long_rival(by_slot[edge.b], by_slot[edge.a]) { return edge.a }
+  if is_long_rival(by_slot[edge.a], by_slot[edge.b]) { edge.b } else { none }
 }
 
-// It's a confusion, and any namesake of either end is far longer than that end.
-spec fn is_early_confusion(edge: Edge, edges: [Edge], by_slot: [Label], tree: Tree) -> Bool {
-  is_within(edge, by_slot)
-    and are_confused(by_slot[edge.a], by_slot[edge.b], tree)
-    and has_only_long_namesakes(edge.a, edges, by_slot)
-    and has_only_long_namesakes(edge.b, edges, by_slot)
-}
-
-spec fn has_only_long_namesakes(slot: Size, edges: [Edge], by_slot: [Label]) -> Bool {
-  every edge in edges {
-    if is_end(slot, edge) and joins_namesakes(edge, by_slot) {
-      namesakes.is_far_longer(by_slot[other_end(slot, edge)], by_slot[slot])
-    }
-  }
+spec fn takes_no_namesake(edge: Edge, edges: [Edge], by_slot: [Label]) -> Bool {
+  not (has_namesake_in(edges, edge.a, by_slot) or has_namesake_in(edges, edge.b, by_slot))
 }
 
 // All that the proof needs to know about which edges a round chooses.
 spec fn admits(round: Round, edges: [Edge], chosen: [Edge], by_slot: [Label], tree: Tree) -> Bool {
   (every edge in chosen { edges.has(edge) }) and match round {
-    :in_bout => every edge in chosen { is_early_confusion(edge, edges, by_slot, tree) }
-    :solid => every edge in edges {
-      if joins_namesakes(edge, by_slot) { chosen.has(edge) }
-    }
+    :in_bout => every edge in chosen { takes_no_namesake(edge, edges, by_slot) }
+    :solid => (every edge in chosen { joins_a_match(edge, by_slot, tree) })
+      and every edge in edges {
+        if joins_namesakes(edge, by_slot) { chosen.has(edge) }
+      }
     :confused => true
     :grazing => every edge in edges {
       if joins_a_match(edge, by_slot, tree) { chosen.has(edge) }
@@ -75,7 +65,7 @@ spec fn admits(round: Round, edges: [Edge], chosen: [Edge], by_slot: [Label], tr
   }
 }
 
-// Every edge between namesakes is ready, and none is that would take a song from one.
+// Every edge between namesakes is ready, and none is on which a long rival would take one.
 spec fn are_ready(ready: [Edge], chosen: [Edge], by_slot: [Label]) -> Bool {
   (every edge in chosen {
     if joins_namesakes(edge, by_slot) { ready.has(edge) }
@@ -93,36 +83,17 @@ spec fn is_to_namesake(edge: Edge, song: Size, board: Board) -> Bool {
   board.is_edge(edge) and is_end(song, edge) and joins_namesakes(edge, board.by_slot)
 }
 
-// The label in this slot is in the namesake's group, and keeps the song out of it.
-spec fn blocks(slot: Size, namesake: Size, song: Size, board: Board, tree: Tree) -> Bool {
-  (by_slot, count) = (board.by_slot, board.first_count)
-  slot < by_slot.size
-    and namesake < by_slot.size
-    and song < by_slot.size
-    and board.pairs[namesake] is not none
-    and board.pairs[slot] == board.pairs[namesake]
-    and namesakes.is_in_the_way(
-      by_slot[slot],
-      (slot < count) == (song < count),
-      by_slot[namesake],
-      by_slot[song],
-      tree,
-    )
-}
-
-spec fn is_blocked(namesake: Size, song: Size, board: Board, tree: Tree) -> Bool {
-  any slot: Size { blocks(slot, namesake, song, board, tree) }
-}
-
-spec fn is_free(song: Size, board: Board, tree: Tree) -> Bool {
+spec fn is_free(song: Size, board: Board) -> Bool {
   every edge: Edge {
-    if is_to_namesake(edge, song, board) { is_blocked(other_end(song, edge), song, board, tree) }
+    if is_to_namesake(edge, song, board) { board.refuses(song, other_end(song, edge)) }
   }
 }
 
 spec fn is_fair(edge: Edge, board: Board, tree: Tree) -> Bool {
-  board.is_edge(edge)
-    and if at_risk(edge, board.by_slot) is some(song) { is_free(song, board, tree) }
+  if not board.is_edge(edge) { return false }
+  (a, b) = (board.by_slot[edge.a], board.by_slot[edge.b])
+  (is_free(edge.a, board) or not could_take(b, a, tree))
+    and (is_free(edge.b, board) or not could_take(a, b, tree))
 }
 
 spec fn is_fair_board(board: Board, tree: Tree) -> Bool {
@@ -131,19 +102,15 @@ spec fn is_fair_board(board: Board, tree: Tree) -> Bool {
   }
 }
 
-spec fn taken_namesakes_are_blocked(board: Board, tree: Tree) -> Bool {
-  every edge: Edge, song: Size {
-    if is_to_namesake(edge, song, board)
-        and board.pairs[song] is none
-        and not is_open(edge, board) {
-      is_blocked(other_end(song, edge), song, board, tree)
-    }
+spec fn namesakes_are_alone(board: Board) -> Bool {
+  every edge: Edge {
+    if board.is_edge(edge) and joins_namesakes(edge, board.by_slot) { is_open(edge, board) }
   }
 }
 
-spec fn lone_songs_are_free(board: Board, tree: Tree) -> Bool {
+spec fn lone_songs_are_free(board: Board) -> Bool {
   every song, place in board.pairs {
-    if place is none { is_free(song, board, tree) }
+    if place is none { is_free(song, board) }
   }
 }
 
@@ -151,8 +118,8 @@ spec fn lone_songs_are_free(board: Board, tree: Tree) -> Bool {
 spec fn is_fair_after(rounds: Int, board: Board, tree: Tree) -> Bool {
   is_fair_board(board, tree) and match rounds {
     0 => every place in board.pairs { place is none }
-    1 => taken_namesakes_are_blocked(board, tree)
-    else => lone_songs_are_free(board, tree)
+    1 => namesakes_are_alone(board)
+    else => lone_songs_are_free(board)
   }
 }
 
@@ -169,10 +136,10 @@ proof fn stays_fair(before: Board, edges: [Edge], after: Board, tree: Tree) {
   require is_fair_board(before, tree), grows_by(before, edges, after)
   require every edge in edges { is_fair(edge, before, tree) }
   claim is_fair_board(after, tree)
-  claim if lone_songs_are_free(before, tree) { lone_songs_are_free(after, tree) }
+  claim if lone_songs_are_free(before) { lone_songs_are_free(after) }
 
   prove every song: Size {
-    if is_free(song, before, tree) { is_free(song, after, tree) }
+    if is_free(song, before) { is_free(song, after) }
   }
 }
 
@@ -203,10 +170,35 @@ proof fn lone_songs_are_freed(
   require admits(round, edges, chosen, before.by_slot, tree),
     are_ready(ready, chosen, before.by_slot)
   require after.follows(before), every edge in ready { after.has_tried(edge) }
-  claim if round is :solid { lone_songs_are_free(after, tree) }
+  claim if round is :solid { lone_songs_are_free(after) }
 }
 
-proof fn early_confusions_block(
+// Only the second round has an edge that can take a song from a namesake.
+proof fn other_rounds_are_fair(
+  round: Round,
+  before: Board,
+  edges: [Edge],
+  chosen: [Edge],
+  after: Board,
+  tree: Tree,
+) {
+  require is_fair_after(Int(round), before, tree), has_open_edges(edges, before)
+  require every edge in edges { is_open(edge, before) }
+  require admits(round, edges, chosen, before.by_slot, tree), after.follows(before)
+  claim if round is not :solid {
+    every edge in chosen { is_fair(edge, after, tree) }
+  }
+
+  prove if round is not :solid {
+    every edge in chosen { is_free(edge.a, before) and is_free(edge.b, before) }
+  }
+
+  prove every song: Size {
+    if is_free(song, before) { is_free(song, after) }
+  }
+}
+
+proof fn early_confusions_leave_namesakes(
   before: Board,
   edges: [Edge],
   chosen: [Edge],
@@ -216,23 +208,7 @@ proof fn early_confusions_block(
   require every place in before.pairs { place is none }
   require has_open_edges(edges, before), admits(:in_bout, edges, chosen, before.by_slot, tree)
   require grows_by(before, chosen, after)
-  claim taken_namesakes_are_blocked(after, tree)
-
-  prove every edge: Edge, song: Size {
-    if is_to_namesake(edge, song, after) and after.pairs[other_end(song, edge)] is not none {
-      is_blocked(other_end(song, edge), song, after, tree)
-    }
-  } by {
-    namesake = other_end(song, edge)
-    if after.pairs[namesake] is some(pair) {
-      way_in = after.way_in(namesake, pair)
-      prove chosen.has(way_in)
-      prove has_only_long_namesakes(namesake, edges, after.by_slot)
-
-      // What's in the way is the label that led the namesake into its group.
-      prove blocks(other_end(namesake, way_in), namesake, song, after, tree)
-    }
-  }
+  claim namesakes_are_alone(after)
 }
 
 // ## From the board to the groups
@@ -243,14 +219,14 @@ spec fn has_groups(board: Board, found: [Group]) -> Bool {
   }
 }
 
-proof fn free_song_is_unwanted(board: Board, found: [Group], song: Size, tree: Tree) {
-  require has_groups(board, found), song < board.by_slot.size, is_free(song, board, tree)
-  claim not namesakes.is_wanted(board.by_slot[song], song < board.first_count, found, tree)
+proof fn free_song_is_unwanted(board: Board, found: [Group], song: Size) {
+  require has_groups(board, found), song < board.by_slot.size, is_free(song, board)
+  claim not namesakes.is_wanted(board.by_slot[song], song < board.first_count, found)
 
   prove every slot, label in board.by_slot {
     if (slot < board.first_count) != (song < board.first_count)
         and are_namesakes(board.by_slot[song], label) {
-      is_blocked(slot, song, board, tree)
+      board.refuses(song, slot)
     }
   } by {
     prove is_to_namesake(Edge { a: min(slot, song), b: max(slot, song) }, song, board)
@@ -261,7 +237,8 @@ proof fn fair_edge_has_fair_labels(board: Board, found: [Group], edge: Edge, tre
   require has_groups(board, found), is_fair(edge, board, tree)
   claim namesakes.is_fair(board.by_slot[edge.a], board.by_slot[edge.b], found, tree)
 
-  if at_risk(edge, board.by_slot) is some(song) { free_song_is_unwanted(board, found, song, tree) }
+  if is_free(edge.a, board) { free_song_is_unwanted(board, found, edge.a) }
+  if is_free(edge.b, board) { free_song_is_unwanted(board, found, edge.b) }
 }
 
 proof fn group_is_built_on_its_pair(
@@ -325,8 +302,8 @@ proof fn mirroring_takes_no_song(found: [Group], mirrored: [Group], tree: Tree) 
   claim no_song_is_taken(mirrored, tree)
 
   prove every song: Label, is_first: Bool {
-    if namesakes.is_wanted(song, is_first, mirrored, tree) {
-      namesakes.is_wanted(song, not is_first, found, tree)
+    if namesakes.is_wanted(song, is_first, mirrored) {
+      namesakes.is_wanted(song, not is_first, found)
     }
   }
 
