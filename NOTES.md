@@ -10,11 +10,6 @@
 - **Should a label that leaves a song to its namesake be free for an early confusion?** It isn't,
   since the ticket keeps all else as it was. Say that Ben's "thrush" is Ann's "wren", and lies over
   a short blackbird that both marked. If Ben's long "bird" takes the wren, the thrush is missed.
-- **Should two chirps be confused if each lies in a bout of its own name?** They are, since an early
-  confusion comes before any far longer label. Say that Ann marks a wren's chirps and a blackbird's
-  bout, and Ben the reverse, in one pitch range. Two chirps that coincide become a confusion. With
-  ten chirps in each of two 20-second bouts, that happens two or three times. The alternative is to
-  leave a chirp to its namesake first.
 - **Should the gaps between a few short sounds count as covering a long one?** They do. So two coos
   five minutes apart are confused with ten minutes of "traffic". A lone coo between them is too, even
   if those two go to other confusions. The alternative is a limit on the gaps.
@@ -40,8 +35,9 @@
 4. It doesn't matter whose file comes first: the groups are the same.
 5. A sound that only one of us marked never becomes an agreed label, and is always in a stretch to
    hear again.
-6. A far longer label of another name never takes a sound away from a label of its own name that
-   could have had it. README.md gives the limits.
+6. A label of another name never takes a sound from its namesake by an early confusion, or by being
+   far longer, unless separate pitch ranges keep the sound from that namesake. README.md says what
+   a namesake is, and how long is far longer.
 
 ## Other rules
 
@@ -72,12 +68,12 @@
   all of its pairs before any label joins one.
 - Conflicting names are only paired if each label is at least a third covered, in time and in pitch,
   by the labels with the other name. The gaps between those count as covered.
-- Conflicting names on much the same short sound are paired before all of those, if the only better
-  home for either is a label over three times as long. So a long "bird" doesn't hide a confusion.
-- If no namesake can take a label, because of separate pitch ranges or a confusion that was paired
-  earlier, a far longer label of another name may have it after all. After a confusion, that label
-  competes as usual. After a clash in pitch, it comes after all the other solid, compatible
-  overlaps, and only gets a label that's still alone. One that stays alone is "kept apart".
+- Conflicting names on much the same short sound are paired before all of those, if neither label
+  has a namesake, and the only better home for either is a label over three times as long. That's
+  an *early confusion*, which a long "bird" would otherwise hide.
+- If separate pitch ranges keep a label from all of its namesakes, a far longer label of another
+  name may have it after all. That comes after all the other solid, compatible overlaps, and only
+  gets a label that's still alone. One that stays alone is "kept apart".
 - A long label that has left all of its songs to their namesakes can still be paired, in a confusion
   or by a small overlap, with another label that's alone. Otherwise it's missed.
 - A chirp that's less than half inside a bout that's already paired counts as missed.

@@ -213,7 +213,7 @@ fn hold_back_for_namesakes(take edges: List<Edge>, by_slot: [Label]) -> (List<Ed
 
 // If one listener marks ten minutes of "bird" and a wren within it, the other's "robin" on that
 // same song is a confusion. Without this round it would join the long label, and the wren look
-// missed.
+// missed. But a label that has a namesake is left to it, however long that is.
 fn confused_in_bouts(solid: [Edge], by_slot: [Label], tree: Tree) -> List<Edge> {
   claim every edge in result { solid.has(edge) and takes_no_namesake(edge, solid, by_slot) }
 
@@ -221,13 +221,13 @@ fn confused_in_bouts(solid: [Edge], by_slot: [Label], tree: Tree) -> List<Edge> 
   compatible = solid.filter(edge => is_compatible(edge, by_slot, tree))
   for at, Edge { a, b } in compatible {
     invariant every done in compatible[..at] {
-      (spoken_for.has(done.a) or namesakes.is_far_longer(by_slot[done.b], by_slot[done.a]))
-        and (spoken_for.has(done.b) or namesakes.is_far_longer(by_slot[done.a], by_slot[done.b]))
+      if joins_namesakes(done, by_slot) { spoken_for.has(done.a) and spoken_for.has(done.b) }
     }
 
+    is_same_name = by_slot[a].source == by_slot[b].source
     for (slot, other) in [(a, b), (b, a)] {
-      is_dwarfed = dwarfs(by_slot[other], by_slot[slot])
-      _ = if is_dwarfed { in_bout.add(slot) } else { spoken_for.add(slot) }
+      is_good_home = is_same_name or not dwarfs(by_slot[other], by_slot[slot])
+      _ = if is_good_home { spoken_for.add(slot) } else { in_bout.add(slot) }
     }
   }
 
