@@ -1,5 +1,6 @@
 import random
-import ./samples { category, label, morning, park, ragged_labels }
+import ./plain_pairing { is_marked, seconds_in }
+import ./samples { category, label, morning, park, ragged_labels, scattered_labels }
 import ./spans { Patch, Span }
 
 fn differences(first: [Label], second: [Label]) -> List<Text> {
@@ -27,6 +28,23 @@ test "timing differs only beyond the tolerance, at either end" {
   expect differences(song, [label("wren", each(0.75, 1.25), each(2.75, 3.25))]) == [""]
   expect differences(song, [label("wren", each(0.749, 1.251), 3)]) == ["timing"]
   expect differences(song, [label("wren", 1, each(2.749, 3.251))]) == ["timing"]
+}
+
+fn leaves_a_long_gap(labels: [Label]) -> Bool {
+  var whole = labels[0].patch.time
+  for one in labels { whole = whole.hull(one.patch.time) }
+  not seconds_in(whole).all(second => is_marked(second, labels))
+}
+
+test "timing differs within the tolerance just when a listener leaves a long gap" (seed: u32) {
+  tree = park()
+  var rng = random.new(seed)
+  for _ in 0..20 {
+    for finding in reconcile(scattered_labels(edit rng), scattered_labels(edit rng), tree, 600) {
+      sides = [finding.group.first, finding.group.second].filter(side => not side.is_empty())
+      expect finding.differences.has(:timing) == sides.any(side => leaves_a_long_gap(side))
+    }
+  }
 }
 
 test "a sound under the other listener's wide label isn't called missed" {
@@ -61,6 +79,17 @@ test "a chorus that both listeners marked neither makes a confusion nor hides on
     blackbirds = songs_of("blackbird", edit rng)
     expect has_confusion(wrens + [chorus], blackbirds + [chorus])
       == has_confusion(wrens, blackbirds)
+  }
+}
+
+test "songs are confused with a long label just if they mark a third of it" (seed: u32) {
+  var rng = random.new(seed)
+  (bout, chorus) = (label("blackbird", 0, 180), label("bird", 0, 1000))
+  for _ in 0..20 {
+    wrens = scattered_labels(edit rng).map(one => Label { ..one, source: category("wren") })
+    is_covered = seconds_in(bout.patch.time).count(second => is_marked(second, wrens)) >= 60
+    expect has_confusion(wrens, [bout]) == is_covered
+    expect has_confusion(wrens + [chorus], [bout, chorus]) == is_covered
   }
 }
 

@@ -1,6 +1,8 @@
 import random
 import ./plain_pairing { PlainGroup, plain_groups, unnumbered }
-import ./samples { FewMarks, Mark, crowded_labels, label, labels_of, park, ragged_labels }
+import ./samples {
+  FewMarks, Mark, crowded_labels, label, labels_of, park, ragged_labels, scattered_labels,
+}
 import ./spans { Measure, Span }
 
 // Writes each group as the positions of its labels in the two lists, such as "0 1|0".
@@ -289,6 +291,14 @@ test "the groups are a plain model's in a crowd" (seed: u32) {
   for _ in 0..50 {
     expect_plain_groups(crowded_labels(edit rng), crowded_labels(edit rng), tree)
     expect_plain_groups(ragged_labels(edit rng), ragged_labels(edit rng), tree)
+  }
+}
+
+test "the groups are a plain model's when labels leave long gaps" (seed: u32) {
+  tree = park()
+  var rng = random.new(seed)
+  for _ in 0..50 {
+    expect_plain_groups(scattered_labels(edit rng), scattered_labels(edit rng), tree)
   }
 }
 

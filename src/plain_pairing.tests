@@ -1,7 +1,7 @@
 // A slow, plain model of the order of pairing in NOTES.md, for labels from the sample tree. It
 // shares no helper with the real code, so that one slip can't be in both.
 import ./labels { Label }
-import ./spans { Patch, Span }
+import ./spans { Measure, Patch, Span }
 import ./tree { Tree }
 
 // Each listener's labels in order, and whether the group is a label that was kept apart.
@@ -139,11 +139,25 @@ fn is_covered(entry: Entry, other: Entry, conflicts: [Overlap]) -> Bool {
   is_a_third_under(entry, covers)
 }
 
-// The gaps between the covers count as covered.
+// The gaps between the covers count as covered, unless they're long.
 fn is_a_third_under(entry: Entry, covers: [Entry]) -> Bool {
   Patch { time, pitch } = entry.label.patch
-  in_common(time, covers.map(one => one.label.patch.time)) * 3.0 >= duration(entry)
-    and in_common(pitch, covers.map(one => one.label.patch.pitch)) * 3.0 >= width(entry)
+  labels = covers.map(one => one.label)
+  F64(seconds_in(time).count(second => is_marked(second, labels))) * 3.0 >= duration(entry)
+    and in_common(pitch, labels.map(one => one.patch.pitch)) * 3.0 >= width(entry)
+}
+
+// The start of each second. The drawn labels have whole numbers.
+pub fn seconds_in(time: Span) -> List<Measure> {
+  List.filled_by(time.length().to_int(:down), at => time.low + Measure(at))
+}
+
+// Whether the second is in one of the labels, or in a gap of at most 30 seconds between two.
+pub fn is_marked(second: Measure, labels: [Label]) -> Bool {
+  labels.any(a => labels.any(b => {
+    (earlier, later) = (a.patch.time, b.patch.time)
+    earlier.low <= second < later.high and later.low - earlier.high <= 30
+  }))
 }
 
 fn partners(entry: Entry, overlaps: [Overlap]) -> List<Entry> {

@@ -100,6 +100,20 @@ pub fn ragged_labels(edit rng: random.Rng) -> List<Label> {
   })
 }
 
+// Songs and bouts spread over a few minutes, with gaps of under, over and exactly 30 seconds. Most
+// have the same name, so that several songs often have to cover a bout between them.
+pub fn scattered_labels(edit rng: random.Rng) -> List<Label> {
+  names = ["bird", "blackbird", "wren"]
+  usual = names[rng.below(names.size)]
+  lengths = [1, 4, 5, 5, 10, 25, 90, 150]
+  List.filled_by(rng.below(7), at => {
+    length = lengths[rng.below(lengths.size)]
+    start = 5 * rng.below((180 - length) / 5)
+    name = if rng.below(3) == 0 { names[rng.below(names.size)] } else { usual }
+    Label { ..label(name, Measure(start), Measure(start + length)), line: at }
+  })
+}
+
 // Several crowds, far enough apart to make more than one stretch.
 pub fn morning(edit rng: random.Rng) -> List<Label> {
   var made = List<Label>()

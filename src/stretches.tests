@@ -1,7 +1,8 @@
 import random
 import ./findings
 import ./labels { Label }
-import ./samples { Mark, label, labels_of, morning, park }
+import ./plain_pairing { is_marked, seconds_in }
+import ./samples { Mark, label, labels_of, morning, park, scattered_labels }
 
 fn stretches_of(first: [Label], second: [Label]) -> List<Stretch> {
   to_hear_again(findings.reconcile(first, second, park(), 0.25))
@@ -61,6 +62,21 @@ test "every sound that one listener marked alone is in one stretch" (
     holders = stretches.filter(stretch => stretch.doubts.has(finding))
     expect holders.size == 1
     expect holders[0].time.low <= time.low and time.high <= holders[0].time.high
+  }
+}
+
+test "a sound that isn't confused is heard again just if both marked under half of it" (seed: u32) {
+  tree = park()
+  var rng = random.new(seed)
+  for _ in 0..20 {
+    found = findings.reconcile(scattered_labels(edit rng), scattered_labels(edit rng), tree, 0.25)
+    doubts = to_hear_again(found).flat_map(stretch => stretch.doubts)
+    for finding in found.filter(one => not one.differences.has(:confusion)) {
+      group = finding.group
+      seconds = seconds_in(group.extent().time)
+      shared = seconds.count(at => is_marked(at, group.first) and is_marked(at, group.second))
+      expect doubts.has(finding) == (shared * 2 < seconds.size)
+    }
   }
 }
 
