@@ -10,9 +10,6 @@
 - **Should a label that leaves a song to its namesake be free for an early confusion?** It isn't,
   since the ticket keeps all else as it was. Say that Ben's "thrush" is Ann's "wren", and lies over
   a short blackbird that both marked. If Ben's long "bird" takes the wren, the thrush is missed.
-- **Should the gaps between a few short sounds count as covering a long one?** They do. So two coos
-  five minutes apart are confused with ten minutes of "traffic". A lone coo between them is too, even
-  if those two go to other confusions. The alternative is a limit on the gaps.
 - **Should a long "bird" hide a confusion between a bout and its chirps?** It does, since an early
   confusion needs labels of much the same length. If Ann marks "bird" and a wren's bout in it, then
   Ben's robin chirps go to the "bird", and the wren is missed. They could be confused with the wren.
@@ -21,8 +18,6 @@
   confused names. The alternative is "warbler" and a missed wren, as the nearer name in the tree.
 - **Is a sliver of shared pitch enough?** It is. Labels at 300-4001 Hz and 4000-9000 Hz agree on
   4000-4001 Hz, and aren't heard again, since pitch isn't a kind of difference. It could be a doubt.
-- **Should an agreed label span any gap?** It does. Ten minutes of "bird" against one song near each
-  end agree on almost ten minutes, with nothing to hear again. It could be cut at long gaps.
 - **Should equally common confusions keep their order when the files are exchanged?** They don't, so
   `--top` may cut a different one. They could be sorted without regard to who said which name.
 
@@ -67,7 +62,7 @@
   conflicting names with a solid overlap, then compatible names with any overlap. Each round makes
   all of its pairs before any label joins one.
 - Conflicting names are only paired if each label is at least a third covered, in time and in pitch,
-  by the labels with the other name. The gaps between those count as covered.
+  by the labels with the other name. The gaps between those count as covered, unless they're long.
 - Conflicting names on much the same short sound are paired before all of those, if neither label
   has a namesake, and the only better home for either is a label over three times as long. That's
   an *early confusion*, which a long "bird" would otherwise hide.
@@ -80,9 +75,9 @@
 
 ### Results
 - A group has at most one agreed label. It covers what both listeners' labels span, so it includes
-  the gaps between chirps. Names with no category in common get no agreed label.
+  the gaps between chirps, even long ones. Names with no category in common get no agreed label.
 - A group can have several differences. It differs in grouping if either listener has more than one
-  label in it. Timing compares each listener's first start and last end.
+  label in it. Timing compares each listener's first start and last end, and looks for a long gap.
 - Within a group, conflicting names are only a confusion if their overlap is solid. If both labels
   also overlap a compatible name there, as in a chorus that both listeners marked, then each has to
   be a third covered too, as for pairing.
@@ -90,7 +85,7 @@
   come before names that are only more or less specific, and then the commonest come first. Ties
   follow the first listener's name down the tree, so exchanging the files can reorder them.
 - A sound is worth hearing again if it's missed, kept apart or confused, or if its timing differs and
-  the listeners share less than half of the time that they marked.
+  the time that the listeners share, less any long gaps, is under half of the group's whole length.
 - A stretch has a second's margin on each side, which may run past the end of the recording. Doubts
   whose margins overlap are gathered, up to 30 seconds, but one long sound is never cut.
 - Stretches with the most doubts come first, and then the longest.

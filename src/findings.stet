@@ -1,5 +1,6 @@
 // Says how the listeners differ about each sound.
 import ./agreement { Agreed }
+import ./gaps { long_gaps }
 import ./groups { Group }
 import ./labels { Label }
 import ./pairing
@@ -88,9 +89,10 @@ fn find_differences(group: Group, in_names: [Difference], tolerance: Measure) ->
   var found = Difference.all.filter(difference => in_names.has(difference))
   if group.first.size > 1 or group.second.size > 1 { found.push(:grouping) }
 
-  // A bout is compared with the whole run of chirps, so the gaps between them don't count.
+  // A bout is compared with the whole run of chirps, so only a long gap between them counts.
   offset = max((first.time.low - second.time.low).abs(), (first.time.high - second.time.high).abs())
-  if offset > tolerance { found.push(:timing) }
+  has_long_gap = long_gaps(group.first).size + long_gaps(group.second).size > 0
+  if offset > tolerance or has_long_gap { found.push(:timing) }
 
   found
 }

@@ -119,7 +119,8 @@ pub spec fn reaches(labels: [Label], patch: Patch) -> Bool {
     and labels.any(label => label.patch.pitch.high >= patch.pitch.high)
 }
 
-fn hull(labels: [Label]) -> Patch? {
+// The smallest patch that holds all of these labels.
+pub fn hull(labels: [Label]) -> Patch? {
   claim if result is some(patch) { reaches(labels, patch) } else { labels.is_empty() }
   claim if result is some(patch) {
     every label in labels {

@@ -1,4 +1,6 @@
 // Finds the pairs of labels, one from each listener, that could be about the same sound.
+import ./gaps
+import ./groups
 import ./labels { Label }
 import ./spans { Patch, Span }
 
@@ -112,13 +114,16 @@ fn shares_half(a: Span, b: Span) -> Bool {
   a.shared(b) is some(shared) and shared.length() * 2 >= min(a.length(), b.length())
 }
 
-// Whether `cover` takes in at least a third of a patch's time, and a third of its pitch.
-pub fn covers_a_third(cover: Patch, patch: Patch) -> Bool {
+// Whether these labels, which each overlap the patch, take in at least a third of its time and a
+// third of its pitch. The gaps between them count, unless they're long.
+pub fn covers_a_third(cover: [Label], patch: Patch) -> Bool {
   claim if result {
-    cover.meets(patch) and 3 * cover.time.units() >= patch.time.units()
+    groups.hull(cover) is some(whole)
+      and whole.meets(patch)
+      and 3 * whole.time.units() >= patch.time.units()
   }
 
-  cover.shared(patch) is some(shared)
-    and shared.time.length() * 3 >= patch.time.length()
+  groups.hull(cover)?.shared(patch) is some(shared)
+    and (shared.time.length() - gaps.unmarked_time(cover)) * 3 >= patch.time.length()
     and shared.pitch.length() * 3 >= patch.pitch.length()
 }

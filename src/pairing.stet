@@ -236,19 +236,18 @@ fn confused_in_bouts(solid: [Edge], by_slot: [Label], tree: Tree) -> List<Edge> 
     (a, b) = (edge.a, edge.b)
     (in_bout.has(a) or in_bout.has(b))
       and not (spoken_for.has(a) or spoken_for.has(b))
-      and links.covers_a_third(by_slot[a].patch, by_slot[b].patch)
-      and links.covers_a_third(by_slot[b].patch, by_slot[a].patch)
+      and links.covers_a_third([by_slot[a]], by_slot[b].patch)
+      and links.covers_a_third([by_slot[b]], by_slot[a].patch)
   })
 }
 
 // Keeps an edge if each of its labels is well covered by the labels that have the other one's name.
 // So a bout is confused with a run of chirps that spreads across it, but not with one stray chirp.
 fn well_covered(edges: [Edge], by_slot: [Label]) -> List<Edge> {
-  var covers = Map<(Size, Category), Patch>()
+  var covers = Map<(Size, Category), List<Label>>()
   for Edge { a, b } in edges {
     for (slot, other) in [(a, by_slot[b]), (b, by_slot[a])] {
-      edit cover = covers.get_or_insert((slot, other.source), other.patch)
-      cover = cover.hull(other.patch)
+      covers.get_or_insert((slot, other.source), []).push(other)
     }
   }
 

@@ -339,16 +339,22 @@ fn scaled_span(span: Span, factor: Measure) -> Span {
   Span { low: factor * span.low.to_int(:down), high: factor * span.high.to_int(:down) }
 }
 
-// Every rule of pairing is about proportions. So this carries what the plain model shows of whole
-// numbers over to fractions, and to the smallest and largest numbers that a file may have.
-test "the scale of time and pitch doesn't change the groups" (seed: u32) {
+// Every rule of pairing but the one on long gaps is about proportions. So this carries what the
+// plain model shows of whole numbers over to fractions, and to the smallest and largest numbers
+// that a file may have.
+test "the scale of time and pitch only changes the groups by making gaps long" (seed: u32) {
   var rng = random.new(seed)
-  factors: List<Measure> = [0.000001, 0.1, 1.1, 111_111_111.111111]
+  factors: List<Measure> = [0.000001, 0.1, 1.1]
   for _ in 0..10 {
     first = ragged_labels(edit rng) + crowded_labels(edit rng)
     second = ragged_labels(edit rng) + crowded_labels(edit rng)
     for factor in factors {
       expect grouped(scaled(first, factor), scaled(second, factor)) == grouped(first, second)
     }
+
+    // From 31 times as long, every gap is a long one.
+    largest: Measure = 111_111_111.111111
+    expect grouped(scaled(first, largest), scaled(second, largest))
+      == grouped(scaled(first, 31), scaled(second, 31))
   }
 }

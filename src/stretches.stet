@@ -1,5 +1,6 @@
 // Picks the stretches of the recording that are worth hearing again.
 import ./findings { Finding }
+import ./gaps { unmarked_time }
 import ./spans { Measure, Span }
 
 // Seconds to play before and after a sound, so that it can be picked out.
@@ -17,11 +18,15 @@ pub spec fn Stretch.plays(self, doubt: Finding) -> Bool {
 }
 
 // Whether only listening again can settle it. A vaguer name or a different grouping is a matter of
-// habit, and so is timing, unless the listeners share less than half of the time that they marked.
+// habit, and so is timing, unless the listeners share less than half of the group's whole length.
 pub fn is_in_doubt(finding: Finding) -> Bool {
   (first, second) = finding.group.extents() else return true
+
+  // Each listener's gaps lie within the other's label in the pair that started the group. So they
+  // are all in the shared time, and no moment is taken off twice.
+  unmarked = unmarked_time(finding.group.first) + unmarked_time(finding.group.second)
   shares_half = first.time.shared(second.time) is some(shared)
-    and shared.length() * 2 >= first.time.hull(second.time).length()
+    and (shared.length() - unmarked) * 2 >= first.time.hull(second.time).length()
   finding.differences.has(:confusion) or (finding.differences.has(:timing) and not shares_half)
 }
 
