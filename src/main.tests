@@ -380,6 +380,53 @@ test "a group is heard again if its long gaps leave less than half of it shared"
   })
 }
 
+test "a group is heard again if it shares less than half of the narrower pitch range"
+    with scenarios {
+  ann_rows = ["10,14,300,2050,bird", "30,34,1000,3000,bird", "50,54,1000,2999,bird"]
+  ben_rows = ["10,14,2000,6500,blackcap", "30,34,2000,6500,blackcap", "50,54,2000,6500,blackcap"]
+  expected = """
+    start,end,doubts,why
+    9,15,1,pitch of bird/blackcap
+    49,55,1,pitch of bird/blackcap
+    """
+  with_labels(ann_rows, ben_rows, () => {
+    expect run_command("sounds.txt ann.csv ben.csv --csv stretches") == printed(expected)
+  })
+}
+
+test "the report counts a difference in pitch, and gives it as the reason before timing"
+    with scenarios {
+  ann_rows = ["10,14,300,2050,bird"]
+  ben_rows = ["13,20,2000,6500,blackcap"]
+  expected = """
+    Agreed labels
+    group    start      end         Hz  source  differences
+        1  0:13.00  0:14.00  2000-2050  bird    specificity, timing, pitch
+
+    1 group, from 1 label by ann and 1 by ben
+    0  marked alike
+    0  missed by ann
+    0  missed by ben
+    0  kept apart from a sound in another pitch range
+    0  given conflicting names (confusion)
+    1  named more or less specifically (specificity)
+    0  split up differently (grouping)
+    1  started or ended differently (timing)
+    1  marked at different pitches (pitch)
+
+    Common confusions
+    sounds  ann   ben       difference
+         1  bird  blackcap  specificity
+
+    Stretches to hear again
+      start      end  why
+    0:09.00  0:21.00  pitch of bird/blackcap
+    """
+  with_labels(ann_rows, ben_rows, () => {
+    expect run_command("sounds.txt ann.csv ben.csv") == printed(expected)
+  })
+}
+
 test "a mistake is reported with its place, and nothing is printed" with scenarios {
   with_example(() => {
     write_file("cy.csv", "start,end,low,high,source\n1,2,3,4,dodo\n")
