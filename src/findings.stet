@@ -4,7 +4,7 @@ import ./gaps { long_gaps }
 import ./groups { Group }
 import ./labels { Label }
 import ./pairing
-import ./spans { Measure }
+import ./spans { Measure, Span }
 import ./tree { Category, Tree }
 
 pub table Difference | text: Str {
@@ -37,6 +37,21 @@ spec fn Finding.tells_lone_sounds_apart(self) -> Bool {
     @agreed is none and (@differences == [:missed] or @differences == [:kept_apart])
   } else {
     not @differences.has(:missed) and not @differences.has(:kept_apart)
+  }
+}
+
+// Its agreed label has less than half of either listener's pitch range, even the narrower one's.
+pub spec fn Finding.rests_on_a_sliver(self) -> Bool {
+  @agreed is some(agreed)
+    and is_sliver_of(agreed.patch.pitch, @group.first)
+    and is_sliver_of(agreed.patch.pitch, @group.second)
+}
+
+spec fn is_sliver_of(pitch: Span, labels: [Label]) -> Bool {
+  any lowest in labels {
+    any highest in labels {
+      2 * pitch.units() < highest.patch.pitch.high.units - lowest.patch.pitch.low.units
+    }
   }
 }
 

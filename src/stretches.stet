@@ -1,7 +1,9 @@
 // Picks the stretches of the recording that are worth hearing again.
 import ./findings { Finding }
 import ./gaps { unmarked_time }
+import ./labels { Label }
 import ./spans { Measure, Span }
+import ./tree { Tree }
 
 // Seconds to play before and after a sound, so that it can be picked out.
 const margin: Measure = 1
@@ -64,6 +66,18 @@ pub fn to_hear_again(findings: [Finding]) -> List<Stretch> {
   }
 
   found.sorted_by(stretch => (-stretch.doubts.size, -stretch.time.length(), stretch.time))
+}
+
+pub proof fn slivers_are_heard_again(
+  first: [Label],
+  second: [Label],
+  tree: Tree,
+  tolerance: Measure,
+) {
+  spec found = findings.reconcile(first, second, tree, tolerance)
+  claim every finding in found {
+    if finding.rests_on_a_sliver() { to_hear_again(found).any(stretch => stretch.plays(finding)) }
+  }
 }
 
 // The recording starts at 0. Its length isn't known, so a margin may run past its end.

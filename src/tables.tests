@@ -1,6 +1,6 @@
 import random
 import ./labels { Label }
-import ./samples { FewMarks, label, labels_of, morning, park, review_of }
+import ./samples { FewMarks, label, labels_of, morning, park, ragged_labels, review_of }
 import ./spans
 import ./tree { Tree }
 
@@ -95,6 +95,44 @@ test "a group with one row is in a printed stretch, and not in the agreed table"
     if group.size > 1 { continue }
     expect not agreed.any(one => one[5] == row[0])
     expect to_hear.any(one => number(one[0]) <= number(row[3]) and number(row[4]) <= number(one[1]))
+  }
+}
+
+// Each whole hertz from a listener's lowest to their highest, in a group's rows. Ragged labels stay
+// under 12 Hz.
+fn hertz_of(listener: Str, group: [Row]) -> Set<Int> {
+  ends = group.filter(row => row[1] == listener).flat_map(row => [number(row[5]), number(row[6])])
+  var found = Set<Int>()
+  for hertz in 0..12 {
+    if ends.any(end => end <= F64(hertz)) and ends.any(end => end > F64(hertz)) {
+      _ = found.add(hertz)
+    }
+  }
+
+  found
+}
+
+test "a group differs in pitch just if under half is shared, and then it's heard again" (
+  seed: u32,
+) {
+  var rng = random.new(seed)
+  for _ in 0..10 {
+    review = review_of(ragged_labels(edit rng), ragged_labels(edit rng), park())
+    (rows, to_hear) = (printed(:groups, review), printed(:stretches, review))
+    for group in rows.chunks_by(row => row[0]) {
+      (ann, ben) = (hertz_of("ann", group), hertz_of("ben", group))
+      differs = ann.intersection(ben).size * 2 < min(ann.size, ben.size)
+      expect group[0][8].ends_with("pitch") == differs
+      if not differs { continue }
+
+      reason = if group[0][8].contains("confusion") { " or " } else { "pitch of " }
+      expect to_hear.any(one => {
+        one[3].contains(reason)
+          and group.all(
+            row => number(one[0]) <= number(row[3]) and number(row[4]) <= number(one[1])
+          )
+      })
+    }
   }
 }
 
