@@ -16,8 +16,6 @@
 - **Should a song that one listener missed join a confusion over it?** It does, if they share a pitch
   range. Ann's blackcap and wren against Ben's garden warbler agree on "bird", with two pairs of
   confused names. The alternative is "warbler" and a missed wren, as the nearer name in the tree.
-- **Is a sliver of shared pitch enough?** It is. Labels at 300-4001 Hz and 4000-9000 Hz agree on
-  4000-4001 Hz, and aren't heard again, since pitch isn't a kind of difference. It could be a doubt.
 - **Should equally common confusions keep their order when the files are exchanged?** They don't, so
   `--top` may cut a different one. They could be sorted without regard to who said which name.
 
@@ -33,6 +31,8 @@
 6. A label of another name never takes a sound from its namesake by an early confusion, or by being
    far longer, unless separate pitch ranges keep the sound from that namesake. README.md says what
    a namesake is, and how long is far longer.
+7. An agreed label that rests on less than half of the narrower listener's pitch range is always in
+   a stretch to hear again.
 
 ## Other rules
 
@@ -84,8 +84,9 @@
 - The confusions table counts groups, not chirps, and keeps who said which name. Conflicting names
   come before names that are only more or less specific, and then the commonest come first. Ties
   follow the first listener's name down the tree, so exchanging the files can reorder them.
-- A sound is worth hearing again if it's missed, kept apart or confused, or if its timing differs and
-  the time that the listeners share, less any long gaps, is under half of the group's whole length.
+- A sound is worth hearing again if it's missed, kept apart or confused, or differs in pitch. So is
+  one whose timing differs, if the time that the listeners share, less any long gaps, is under half
+  of the group's whole length.
 - A stretch has a second's margin on each side, which may run past the end of the recording. Doubts
   whose margins overlap are gathered, up to 30 seconds, but one long sound is never cut.
 - Stretches with the most doubts come first, and then the longest.

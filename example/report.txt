@@ -16,6 +16,7 @@ group    start      end         Hz  source       differences
 1  named more or less specifically (specificity)
 1  split up differently (grouping)
 1  started or ended differently (timing)
+0  marked at different pitches (pitch)
 
 Common confusions
 sounds  ann        ben             difference

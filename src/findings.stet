@@ -3,6 +3,7 @@ import ./agreement { Agreed }
 import ./gaps { long_gaps }
 import ./groups { Group }
 import ./labels { Label }
+import ./links
 import ./pairing
 import ./spans { Measure, Span }
 import ./tree { Category, Tree }
@@ -14,6 +15,7 @@ pub table Difference | text: Str {
   specificity        | "specificity"
   grouping           | "grouping"
   timing             | "timing"
+  pitch              | "pitch"
 }
 
 // What each listener called the same sound.
@@ -55,6 +57,11 @@ spec fn is_sliver_of(pitch: Span, labels: [Label]) -> Bool {
   }
 }
 
+// An agreed label differs in pitch if it rests on a sliver, and not otherwise.
+spec fn Finding.tells_slivers_apart(self) -> Bool {
+  @agreed is none or @differences.has(:pitch) == @rests_on_a_sliver()
+}
+
 // Returns a finding for each group, in order of time. Starts or ends that are no more than
 // `tolerance` seconds apart count as the same.
 pub fn reconcile(first: [Label], second: [Label], tree: Tree, tolerance: Measure) -> List<Finding> {
@@ -65,6 +72,7 @@ pub fn reconcile(first: [Label], second: [Label], tree: Tree, tolerance: Measure
   }
 
   claim every finding in result { finding.tells_lone_sounds_apart() }
+  claim every finding in result { finding.tells_slivers_apart() }
 
   pairing.group_labels(first, second, tree).map(group => examine(group, tree, tolerance))
 }
@@ -72,6 +80,7 @@ pub fn reconcile(first: [Label], second: [Label], tree: Tree, tolerance: Measure
 fn examine(group: Group, tree: Tree, tolerance: Measure) -> Finding {
   claim result.group == group and result.agreed == agreement.agreed_label(group, tree)
   claim result.tells_lone_sounds_apart()
+  claim result.tells_slivers_apart()
 
   name_pairs = find_name_pairs(group, tree)
   Finding {
@@ -108,6 +117,7 @@ fn find_differences(group: Group, in_names: [Difference], tolerance: Measure) ->
   offset = max((first.time.low - second.time.low).abs(), (first.time.high - second.time.high).abs())
   has_long_gap = long_gaps(group.first).size + long_gaps(group.second).size > 0
   if offset > tolerance or has_long_gap { found.push(:timing) }
+  if not links.shares_half(first.pitch, second.pitch) { found.push(:pitch) }
 
   found
 }

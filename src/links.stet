@@ -110,7 +110,8 @@ spec fn has_middle_of(span: Span, other: Span) -> Bool {
   2 * span.low.units <= other.low.units + other.high.units <= 2 * span.high.units
 }
 
-fn shares_half(a: Span, b: Span) -> Bool {
+// Whether they have at least half of the smaller one in common.
+pub fn shares_half(a: Span, b: Span) -> Bool {
   a.shared(b) is some(shared) and shared.length() * 2 >= min(a.length(), b.length())
 }
 

@@ -45,6 +45,7 @@ fn summary(review: Review) -> Text {
     (count_with(review, :specificity), "named more or less specifically (specificity)"),
     (count_with(review, :grouping), "split up differently (grouping)"),
     (count_with(review, :timing), "started or ended differently (timing)"),
+    (count_with(review, :pitch), "marked at different pitches (pitch)"),
   ]
 
   first = "{all.sum(finding => finding.group.first.size).with_noun("label")} by {review.first_name}"

@@ -23,13 +23,14 @@ pub spec fn Stretch.plays(self, doubt: Finding) -> Bool {
 // habit, and so is timing, unless the listeners share less than half of the group's whole length.
 pub fn is_in_doubt(finding: Finding) -> Bool {
   (first, second) = finding.group.extents() else return true
+  if finding.differences.has(:confusion) or finding.differences.has(:pitch) { return true }
 
   // Each listener's gaps lie within the other's label in the pair that started the group. So they
   // are all in the shared time, and no moment is taken off twice.
   unmarked = unmarked_time(finding.group.first) + unmarked_time(finding.group.second)
   shares_half = first.time.shared(second.time) is some(shared)
     and (shared.length() - unmarked) * 2 >= first.time.hull(second.time).length()
-  finding.differences.has(:confusion) or (finding.differences.has(:timing) and not shares_half)
+  finding.differences.has(:timing) and not shares_half
 }
 
 // Returns stretches that hold every doubt, those with the most doubts first. The findings have to
@@ -40,15 +41,19 @@ pub fn to_hear_again(findings: [Finding]) -> List<Stretch> {
     if finding.group.is_one_sided() { result.any(stretch => stretch.plays(finding)) }
   }
 
-  // So is one that they gave conflicting names.
+  // So is one that they gave conflicting names, or marked at different pitches.
   claim every finding in findings {
-    if finding.differences.has(:confusion) { result.any(stretch => stretch.plays(finding)) }
+    if finding.differences.has(:confusion) or finding.differences.has(:pitch) {
+      result.any(stretch => stretch.plays(finding))
+    }
   }
 
   var found = List<Stretch>()
   for at, finding in findings {
     invariant every done in findings[..at] {
-      if done.group.is_one_sided() or done.differences.has(:confusion) {
+      if done.group.is_one_sided()
+          or done.differences.has(:confusion)
+          or done.differences.has(:pitch) {
         found.any(stretch => stretch.plays(done))
       }
     }
@@ -74,9 +79,12 @@ pub proof fn slivers_are_heard_again(
   tree: Tree,
   tolerance: Measure,
 ) {
-  spec found = findings.reconcile(first, second, tree, tolerance)
-  claim every finding in found {
-    if finding.rests_on_a_sliver() { to_hear_again(found).any(stretch => stretch.plays(finding)) }
+  claim if findings.reconcile(first, second, tree, tolerance) returns found {
+    if to_hear_again(found) returns stretches {
+      every finding in found {
+        if finding.rests_on_a_sliver() { stretches.any(stretch => stretch.plays(finding)) }
+      }
+    }
   }
 }
 

@@ -30,6 +30,8 @@ fn Review.reason(self, doubt: Finding) -> Text {
     "{lone} kept apart from another sound"
   } else if doubt.differences.has(:confusion) {
     "{first} or {second}"
+  } else if doubt.differences.has(:pitch) {
+    "pitch of {@sources(group.labels())}"
   } else {
     "timing of {@sources(group.labels())}"
   }
