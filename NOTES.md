@@ -1,23 +1,7 @@
 # Notes
 
 ## Open questions
-- **The spec names no file formats.** Labels are CSV and the tree is an indented outline. An
-  editor's own export may need its columns renamed first.
-- **Are two different names for one sound a confusion, or two missed sounds?** They're a confusion
-  if they mark much the same patch of time and pitch. A coo inside ten minutes of "traffic" is not.
-- **What if one wide label covers two simultaneous sounds in separate pitch ranges?** It can only be
-  in one group, so it goes with the closer match. The other sound is "kept apart", not "missed".
-- **Should a label that leaves a song to its namesake be free for an early confusion?** It isn't,
-  since the ticket keeps all else as it was. Say that Ben's "thrush" is Ann's "wren", and lies over
-  a short blackbird that both marked. If Ben's long "bird" takes the wren, the thrush is missed.
-- **Should a long "bird" hide a confusion between a bout and its chirps?** It does, since an early
-  confusion needs labels of much the same length. If Ann marks "bird" and a wren's bout in it, then
-  Ben's robin chirps go to the "bird", and the wren is missed. They could be confused with the wren.
-- **Should a song that one listener missed join a confusion over it?** It does, if they share a pitch
-  range. Ann's blackcap and wren against Ben's garden warbler agree on "bird", with two pairs of
-  confused names. The alternative is "warbler" and a missed wren, as the nearer name in the tree.
-- **Should equally common confusions keep their order when the files are exchanged?** They don't, so
-  `--top` may cut a different one. They could be sorted without regard to who said which name.
+None.
 
 ## What must always hold
 1. An agreed label never names a sound more specifically than both of us did, and never sticks out
@@ -37,6 +21,8 @@
 ## Other rules
 
 ### Reading the files
+- Labels are CSV and the tree is an indented outline. An editor's own export may need its columns
+  renamed first.
 - The tree may have several top-level categories, blank lines, and comment lines that start with `#`.
 - Names ignore case. A name that's in the tree twice is a mistake, and so is an uneven indent.
 - A labels file is UTF-8, split by commas, tabs, semicolons or bars. Its columns may be in any order
@@ -63,9 +49,20 @@
   all of its pairs before any label joins one.
 - Conflicting names are only paired if each label is at least a third covered, in time and in pitch,
   by the labels with the other name. The gaps between those count as covered, unless they're long.
+  So a coo inside ten minutes of "traffic" is two missed sounds, and not a confusion.
 - Conflicting names on much the same short sound are paired before all of those, if neither label
   has a namesake, and the only better home for either is a label over three times as long. That's
   an *early confusion*, which a long "bird" would otherwise hide.
+- An early confusion needs labels of much the same length. If Ann marks "bird" and a wren's bout in
+  it, then Ben's robin chirps go to the "bird", and the wren is missed.
+- Leaving a song to its namesake doesn't free a label for an early confusion. Say that Ben's "thrush"
+  is Ann's "wren", and lies over a short blackbird that both marked. If Ben's long "bird" takes the
+  wren, the thrush is missed.
+- A song that one listener missed joins a confusion over it, if they share a pitch range, and then
+  counts as marked by both. Ann's blackcap and wren against Ben's garden warbler agree on "bird",
+  with two pairs of confused names.
+- A wide label over two simultaneous sounds in separate pitch ranges goes with the closer match. The
+  other sound is "kept apart", not "missed".
 - If separate pitch ranges keep a label from all of its namesakes, a far longer label of another
   name may have it after all. That comes after all the other solid, compatible overlaps, and only
   gets a label that's still alone. One that stays alone is "kept apart".
@@ -83,7 +80,8 @@
   be a third covered too, as for pairing.
 - The confusions table counts groups, not chirps, and keeps who said which name. Conflicting names
   come before names that are only more or less specific, and then the commonest come first. Ties
-  follow the first listener's name down the tree, so exchanging the files can reorder them.
+  follow the first listener's name down the tree, so exchanging the files can reorder them, and
+  `--top` may then cut a different one.
 - A sound is worth hearing again if it's missed, kept apart or confused, or differs in pitch. So is
   one whose timing differs, if the time that the listeners share, less any long gaps, is under half
   of the group's whole length.

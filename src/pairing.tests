@@ -134,11 +134,20 @@ test "a long label that has left a song to its namesake can still be paired with
   expect grouped([song, label("thrush", 9, 20)], second) == ["1|1", "0|0"]
 }
 
-// This is an open question in NOTES.md.
 test "leaving a song to its namesake doesn't free a label for an early confusion" {
   song = label("blackbird", 1, 2)
   second = [song, label("thrush", 0, 10), label("bird", 0, 600)]
   expect grouped([song, label("wren", 0, 10)], second) == ["|1", "1|2", "0|0"]
+}
+
+test "a long label takes the chirps that would be confused with a bout inside it" {
+  chirps = [label("blackbird", 10, 11), label("blackbird", 19, 20)]
+  expect grouped([label("bird", 0, 600), label("wren", 10, 20)], chirps) == ["0|0 1", "1|"]
+}
+
+test "a song that one listener missed joins a confusion over it" {
+  songs = [label("blackbird", 0, 3), label("wren", 1, 3)]
+  expect grouped(songs, [label("song thrush", 0, 3)]) == ["0 1|0"]
 }
 
 test "two birds' chirps on one patch aren't confused if each has a bout of its own name" {
