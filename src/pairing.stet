@@ -244,15 +244,16 @@ fn confused_in_bouts(solid: [Edge], by_slot: [Label], tree: Tree) -> List<Edge> 
 // Keeps an edge if each of its labels is well covered by the labels that have the other one's name.
 // So a bout is confused with a run of chirps that spreads across it, but not with one stray chirp.
 fn well_covered(edges: [Edge], by_slot: [Label]) -> List<Edge> {
-  var covers = Map<(Size, Category), List<Label>>()
+  var covers = Map<(Size, Category), List<Size>>()
   for Edge { a, b } in edges {
-    for (slot, other) in [(a, by_slot[b]), (b, by_slot[a])] {
-      covers.get_or_insert((slot, other.source), []).push(other)
+    for (slot, other) in [(a, b), (b, a)] {
+      covers.get_or_insert((slot, by_slot[other].source), []).push(other)
     }
   }
 
   var covered = Set<(Size, Category)>()
-  for (slot, source), cover in covers {
+  for (slot, source), others in covers {
+    cover = others.map(other => by_slot[other])
     if links.covers_a_third(cover, by_slot[slot].patch) { _ = covered.add((slot, source)) }
   }
 
