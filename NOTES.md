@@ -1,7 +1,11 @@
 # Notes
 
 ## Open questions
-None.
+- Should final labels that say the very same thing be printed once? "One sound mustn't count twice",
+  but "each kept label stands" unless the two listeners' kept labels, taken together, overlap
+  solidly. So a sound still comes out twice if one listener marked it twice and the other's label is
+  rejected, or if it's the only song that two runs of kept songs share. For now each label stands,
+  and a `no` on one of them settles it, unless they're one listener's identical rows.
 
 ## What must always hold
 1. An agreed label never names a sound more specifically than both of us did, and never sticks out
@@ -10,13 +14,17 @@ None.
    label covers both.
 3. Every label that we wrote is in exactly one group. None is lost, and none is counted twice.
 4. It doesn't matter whose file comes first: the groups are the same.
-5. A sound that only one of us marked never becomes an agreed label, and is always in a stretch to
-   hear again.
+5. A sound that only one of us marked never becomes an agreed label, and is in a stretch to hear
+   again until it's settled.
 6. A label of another name never takes a sound from its namesake by an early confusion, or by being
    far longer, unless separate pitch ranges keep the sound from that namesake. README.md says what
    a namesake is, and how long is far longer.
-7. An agreed label that rests on less than half of the narrower listener's pitch range is always in
-   a stretch to hear again.
+7. An agreed label that rests on less than half of the narrower listener's pitch range is in a
+   stretch to hear again until it's settled.
+8. Every final label is the agreed label of a group that isn't a doubt, or is made only from labels
+   that verdicts kept in one settled group. A rejected label never shapes one.
+9. Every doubt is either settled or in a stretch to hear again.
+10. With listeners named after their files, exchanging the files changes no final label.
 
 ## Other rules
 
@@ -88,6 +96,22 @@ None.
 - A stretch has a second's margin on each side, which may run past the end of the recording. Doubts
   whose margins overlap are gathered, up to 30 seconds, but one long sound is never cut.
 - Stretches with the most doubts come first, and then the longest.
-- The `agreed` table can be read back as a labels file.
+- The `agreed` and `final` tables can be read back as labels files.
 - The tables put a `'` before a name that a spreadsheet would run as a formula, such as `-y`. So in
   a labels file `'-y` means `-y`, unless only `'-y` is in the tree.
+
+### Verdicts
+- A sheet is read by the rules for a labels file. A row with a blank verdict is ignored whatever its
+  other cells say, but it still has to be as wide as the header.
+- A listener's name ignores case and the spaces around it, unless only those tell the two apart. A
+  name that's neither listener's fits no label.
+- If the listeners are "first" and "second", a sheet only fits the files in the order that made it.
+- `yes` and a label's own name are the same verdict, so they don't disagree. No label can be renamed
+  to a category that's called "yes" or "no".
+- Labels that one listener wrote twice share a verdict, even if they're in different groups.
+- A group with verdicts on only some of its labels is an open doubt, even if the listeners agreed.
+  It's in a stretch, as `check of wren`, and its agreed label isn't final.
+- Kept labels only become one under the very same name. A kept "thrush" and a kept "blackbird" on
+  one song are two final labels.
+- Only `--csv final` says `open doubts: 1200`, as a plain number. The report's heading has commas,
+  like its other counts.
