@@ -427,6 +427,46 @@ test "the report counts a difference in pitch, and gives it as the reason before
   })
 }
 
+// Six groups, of which four are worth hearing again.
+fn with_doubts(scene: fn()) {
+  with_example(() => {
+    ann_labels = """
+      start,end,low,high,source
+      2,6.1,3500,9000,wren
+      21,24,1500,7000,blackbird
+      47,51,2000,6500,blackcap
+      48,52.5,300,800,wood pigeon
+      75,79,2000,6500,blackcap
+      """
+    ben_labels = """
+      start,end,low,high,source
+      2.1,6,3600,8800,wren
+      21.1,24.1,1500,7500,thrush
+      47.1,51.2,1800,6500,garden warbler
+      75.2,79.1,1800,6000,garden warbler
+      92,104,50,900,aircraft
+      """
+    write_file("ann.csv", ann_labels)
+    write_file("ben.csv", ben_labels)
+    scene()
+  })
+}
+
+test "the sheet has a row for each label of each doubt" with scenarios {
+  expected = """
+    group,listener,start,end,low,high,source,why,verdict
+    3,ann,47,51,2000,6500,blackcap,blackcap (ann) or garden warbler (ben),
+    3,ben,47.1,51.2,1800,6500,garden warbler,blackcap (ann) or garden warbler (ben),
+    4,ann,48,52.5,300,800,wood pigeon,wood pigeon missed by ben,
+    5,ann,75,79,2000,6500,blackcap,blackcap (ann) or garden warbler (ben),
+    5,ben,75.2,79.1,1800,6000,garden warbler,blackcap (ann) or garden warbler (ben),
+    6,ben,92,104,50,900,aircraft,aircraft missed by ann,
+    """
+  with_doubts(() => {
+    expect run_command("sounds.txt ann.csv ben.csv --csv doubts") == printed(expected)
+  })
+}
+
 test "a mistake is reported with its place, and nothing is printed" with scenarios {
   with_example(() => {
     write_file("cy.csv", "start,end,low,high,source\n1,2,3,4,dodo\n")

@@ -10,6 +10,7 @@ pub table Table {
   groups
   confusions
   stretches
+  doubts
 }
 
 pub fn to_csv(table: Table, review: Review) -> Text {
@@ -18,6 +19,7 @@ pub fn to_csv(table: Table, review: Review) -> Text {
     :groups => group_rows(review)
     :confusions => confusion_rows(review)
     :stretches => stretch_rows(review)
+    :doubts => doubt_rows(review)
   }
 
   var writer = csv.Writer.for_people(',', line_ending: :lf)
@@ -88,6 +90,29 @@ fn stretch_rows(review: Review) -> List<Row> {
       "{stretch.doubts.size}",
       review.reasons(stretch).join(", "),
     ])
+  }
+
+  rows
+}
+
+// The sheet to fill in, which has a row for each label of each doubt.
+fn doubt_rows(review: Review) -> List<Row> {
+  var rows: List<Row> = [
+    ["group", "listener", "start", "end", "low", "high", "source", "why", "verdict"],
+  ]
+  for at, finding in review.findings {
+    if not stretches.is_in_doubt(finding) { continue }
+
+    why = review.reason(finding)
+    for (listener, labels) in [
+      (review.first_name, finding.group.first),
+      (review.second_name, finding.group.second),
+    ] {
+      for label in labels.sorted() {
+        origin: Row = ["{at + 1}", listener]
+        rows.push(origin + patch_cells(label.patch) + [review.tree.name(label.source), why, ""])
+      }
+    }
   }
 
   rows

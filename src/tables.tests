@@ -142,3 +142,17 @@ test "no table lets a spreadsheet run a name as a formula" {
   cells = printed(each(Table.all), review_of([ann], [ben], tree.parse("=x\n =y\n =z"))).join([])
   expect cells.any(cell => cell.starts_with("'=")) and not cells.any(cell => cell.starts_with("="))
 }
+
+test "the sheet has the rows of `groups` for just the groups that are heard again" (seed: u32) {
+  var rng = random.new(seed)
+  review = review_of(morning(edit rng), morning(edit rng), park())
+  sheet = printed(:doubts, review)
+  numbers = Set.of(sheet.map(row => row[0]))
+  expected = printed(:groups, review).filter(row => numbers.has(row[0]))
+  expect sheet.map(row => row[..7].join(","))
+    == expected.map(row => (row[..2] + row[3..8]).join(","))
+
+  to_hear = printed(:stretches, review)
+  expect F64(numbers.size) == to_hear.sum(row => number(row[2]))
+  expect sheet.all(row => to_hear.any(one => one[3].contains(row[7])))
+}

@@ -18,7 +18,7 @@ pub fn Review.reasons(self, stretch: Stretch) -> List<Text> {
   counts.map((reason, count) => if count == 1 { reason } else { "{reason} x{count}" })
 }
 
-fn Review.reason(self, doubt: Finding) -> Text {
+pub fn Review.reason(self, doubt: Finding) -> Text {
   group = doubt.group
   first = "{@sources(group.first)} ({@first_name})"
   second = "{@sources(group.second)} ({@second_name})"
