@@ -35,41 +35,53 @@ pub fn Problem.message(self) -> Text {
   }
 }
 
+pub const label_columns: List<Column> = [:start, :end, :low, :high, :source]
+
 // Reads a header and then a label from each row. Other columns are ignored.
 pub fn parse(text: Str, tree: Tree) -> List<Label> {
-  parse_rows(text, tree) catch csv.ParseError(e) {
-    fail LabelError { line: e.line, problem: :bad_csv(e.kind) }
-  }
-}
-
-// Where each column is in a row, and how many cells a row has.
-data Header { positions: Map<Column, Size>, width: Size }
-
-fn parse_rows(text: Str, tree: Tree) -> List<Label> {
-  var reader = csv.reader(text, find_separator(text)), labels = List<Label>()
-  header = read_header(edit reader)
-  while next_filled_row(edit reader) { labels.push(read_label(reader, header, tree)) }
+  var rows = Rows.new(text, label_columns), labels = List<Label>()
+  while rows.next() { labels.push(rows.label(tree)) }
 
   labels
 }
 
+// Reads a file a row at a time, by the rules for a labels file.
+pub type Rows { reader: csv.Reader, header: Header }
+
+// Where each column is in a row, and how many cells a row has.
+data Header { positions: Map<Column, Size>, width: Size }
+
+// Reads the header, which has to have these columns.
+pub fn Rows.new(text: Str, columns: [Column]) -> Rows {
+  var reader = csv.reader(text, find_separator(text, columns))
+  header = read_header(edit reader, columns)
+  Rows { reader, header }
+}
+
+// Moves to the next row that isn't blank, or returns false if there's none.
+pub fn Rows.next(edit self) -> Bool {
+  if not next_filled_row(edit @reader) { return false }
+  if @reader.row.size != @header.width { fail error_at(@reader, :bad_csv(:wrong_cell_count)) }
+  true
+}
+
 // The one that finds the most of our columns. A guess from the whole text can be misled by notes.
-fn find_separator(text: Str) -> csv.Separator {
+fn find_separator(text: Str, columns: [Column]) -> csv.Separator {
   separators: List<csv.Separator> = [',', '\t', ';', '|']
   separators.max_by(separator => {
     var reader = csv.reader(text, separator)
     names = read_names(edit reader) catch _ { return 0 }
-    Column.all.count(column => names.has(column.name))
+    columns.count(column => names.has(column.name))
   }) else panic("there are separators to choose from")
 }
 
 // A spreadsheet saves an empty row as a line of commas.
 fn next_filled_row(edit reader: csv.Reader) -> Bool {
-  while reader.next() {
+  loop {
+    has_row = reader.next() catch e { fail LabelError { line: e.line, problem: :bad_csv(e.kind) } }
+    if not has_row { return false }
     if not reader.row.all(cell => cell.is_blank()) { return true }
   }
-
-  false
 }
 
 fn read_names(edit reader: csv.Reader) -> List<Text> {
@@ -77,10 +89,10 @@ fn read_names(edit reader: csv.Reader) -> List<Text> {
   reader.row.map(name => name.trim().lower_ascii())
 }
 
-fn read_header(edit reader: csv.Reader) -> Header {
+fn read_header(edit reader: csv.Reader, columns: [Column]) -> Header {
   names = read_names(edit reader)
   var positions = Map<Column, Size>()
-  for column in Column.all {
+  for column in columns {
     positions[column] = names.find(column.name) else fail error_at(reader, :missing_column(column))
     if names.count(name => name == column.name) > 1 {
       fail error_at(reader, :bad_csv(:duplicate_column))
@@ -90,17 +102,11 @@ fn read_header(edit reader: csv.Reader) -> Header {
   Header { positions, width: names.size }
 }
 
-fn read_label(reader: csv.Reader, header: Header, tree: Tree) -> Label {
-  if reader.row.size != header.width { fail error_at(reader, :bad_csv(:wrong_cell_count)) }
-
-  patch = Patch {
-    time: read_span(reader, header, :start, :end),
-    pitch: read_span(reader, header, :low, :high),
-  }
-
-  name = read_cell(reader, header, :source)
-  source = find_source(name, tree) else fail error_at(reader, :unknown_source(name))
-  Label { patch, source, line: reader.line }
+pub fn Rows.label(self, tree: Tree) -> Label {
+  patch = Patch { time: @span(:start, :end), pitch: @span(:low, :high) }
+  name = @cell(:source).trim()
+  source = find_source(name, tree) else fail error_at(@reader, :unknown_source(name))
+  Label { patch, source, line: @reader.line }
 }
 
 // Our own tables put a ' before a name such as -y, so that a spreadsheet won't run it. That reading
@@ -109,21 +115,20 @@ fn find_source(cell: Str, tree: Tree) -> Category? {
   tree.find(csv.unescape_formula(cell)) else tree.find(cell)
 }
 
-fn read_span(reader: csv.Reader, header: Header, lower: Column, upper: Column) -> Span {
-  low = read_measure(reader, header, lower)
-  high = read_measure(reader, header, upper)
-  if high <= low { fail error_at(reader, :not_above(upper, lower)) }
+fn Rows.span(self, lower: Column, upper: Column) -> Span {
+  low = @measure(lower)
+  high = @measure(upper)
+  if high <= low { fail error_at(@reader, :not_above(upper, lower)) }
   Span { low, high }
 }
 
-fn read_measure(reader: csv.Reader, header: Header, column: Column) -> Measure {
-  cell = read_cell(reader, header, column)
-  spans.parse_measure(cell) else fail error_at(reader, :bad_number(column, cell))
+fn Rows.measure(self, column: Column) -> Measure {
+  cell = @cell(column).trim()
+  spans.parse_measure(cell) else fail error_at(@reader, :bad_number(column, cell))
 }
 
-fn read_cell(reader: csv.Reader, header: Header, column: Column) -> Str {
-  position = header.positions.get(column) else panic("the header has every column")
-  reader.row[position].trim()
+pub fn Rows.cell(self, column: Column) -> Str {
+  @reader.row[@header.positions.get(column) else panic("the column was asked for in the header")]
 }
 
 fn error_at(reader: csv.Reader, take problem: Problem) -> LabelError {
