@@ -14,6 +14,8 @@ pub table Column {
   low
   high
   source
+  listener  // Only a sheet of verdicts needs these two.
+  verdict
 }
 
 pub type Problem =
@@ -111,7 +113,7 @@ pub fn Rows.label(self, tree: Tree) -> Label {
 
 // Our own tables put a ' before a name such as -y, so that a spreadsheet won't run it. That reading
 // has to come first, or a tree with both -y and '-y would give the wrong one back.
-fn find_source(cell: Str, tree: Tree) -> Category? {
+pub fn find_source(cell: Str, tree: Tree) -> Category? {
   tree.find(csv.unescape_formula(cell)) else tree.find(cell)
 }
 

@@ -1,6 +1,6 @@
 // dawn TREE FIRST SECOND
 //
-// Reads the three files and prints the results. The other modules use no ports.
+// Reads the files and prints the results. The other modules use no ports.
 import cli
 import io
 import printf
@@ -11,6 +11,7 @@ import ./report
 import ./spans { Measure }
 import ./tables { Table }
 import ./tree { Tree }
+import ./verdicts { Listener, Verdicts }
 import ./wording { Review }
 
 // Reconciles two listeners' labels for one recording. TREE is an indented outline of sound
@@ -22,6 +23,7 @@ data Options {
   csv: Table?,                  // print one whole table as CSV, and not the report
   top: Count = 10,              // how many confusions and stretches the report lists
   tolerance: Duration = 250ms,  // how far apart starts or ends can be and still agree
+  verdicts: cli.File?,          // the sheet from --csv doubts, with verdicts filled in
 }
 
 type Count = Int where it >= 1, "has to be at least 1"
@@ -32,7 +34,8 @@ Options is cli.Cli {
   second as "SECOND",
   csv as "--csv TABLE",
   top as "--top N",
-  tolerance as "--tolerance TIME"
+  tolerance as "--tolerance TIME",
+  verdicts as "--verdicts FILE"
 }
 
 // A mistake in one of the files.
@@ -52,14 +55,36 @@ fn read_labels(file: cli.File, categories: Tree) -> List<Label> {
   }
 }
 
+fn read_verdicts(file: cli.File, first: Listener, second: Listener, categories: Tree) -> Verdicts {
+  text = io.read_text(file.path())
+  verdicts.parse(text, first, second, categories) catch e {
+    (line, message) = match e {
+      labels.LabelError(bad) => (bad.line, bad.problem.message())
+      verdicts.VerdictError(bad) => (bad.line, bad.problem.message())
+    }
+
+    fail BadInput { file: file.text(), line, message }
+  }
+}
+
 fn read_review(options: Options) -> Review {
   categories = read_tree(options.tree)
   first = read_labels(options.first, categories)
   second = read_labels(options.second, categories)
   (first_name, second_name) = listener_names(options.first.text(), options.second.text())
+  heard = match options.verdicts {
+    some(file) => read_verdicts(
+      file,
+      Listener { name: first_name, labels: first },
+      Listener { name: second_name, labels: second },
+      categories,
+    )
+    none => Verdicts.new()
+  }
+
   tolerance = Measure.units(options.tolerance.micros())
   found = findings.reconcile(first, second, categories, tolerance)
-  Review { findings: found, tree: categories, first_name, second_name }
+  Review { findings: found, verdicts: heard, tree: categories, first_name, second_name }
 }
 
 // Listeners are named after their files, unless that wouldn't tell them apart.

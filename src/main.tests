@@ -467,6 +467,76 @@ test "the sheet has a row for each label of each doubt" with scenarios {
   })
 }
 
+test "a sheet is read however it was edited, and printed filled in" with scenarios {
+  sheet = """
+    Verdict;Listener;Source;Start;End;Low;High;Group;Note
+    NO;ben;aircraft;92.0;104.00;50;900;17;wind
+    Song Thrush;ann;blackbird;21;24;1500;7000;;
+    Blackcap;ann;blackcap;47;51;2000;6500;1;
+    yes;ann;blackcap;47;51;2000;6500;1;heard twice
+    ;ben;robin;500;502;2500;9000;9;label since removed
+    """
+  expected = """
+    group,listener,start,end,low,high,source,why,verdict
+    2,ann,21,24,1500,7000,blackbird,check of thrush/blackbird,song thrush
+    2,ben,21.1,24.1,1500,7500,thrush,check of thrush/blackbird,
+    3,ann,47,51,2000,6500,blackcap,blackcap (ann) or garden warbler (ben),yes
+    3,ben,47.1,51.2,1800,6500,garden warbler,blackcap (ann) or garden warbler (ben),
+    4,ann,48,52.5,300,800,wood pigeon,wood pigeon missed by ben,
+    5,ann,75,79,2000,6500,blackcap,blackcap (ann) or garden warbler (ben),
+    5,ben,75.2,79.1,1800,6000,garden warbler,blackcap (ann) or garden warbler (ben),
+    6,ben,92,104,50,900,aircraft,aircraft missed by ann,no
+    """
+  with_doubts(() => {
+    write_file("heard.csv", each(sheet, expected))
+    expect run_command("sounds.txt ann.csv ben.csv --verdicts heard.csv --csv doubts")
+      == printed(expected)
+  })
+}
+
+const sheet_header = "listener,start,end,low,high,source,verdict\n"
+
+test "a verdict survives a new tolerance, and covers a label that's written twice" with scenarios {
+  expected = """
+    group,listener,start,end,low,high,source,why,verdict
+    1,ann,1,1.2,1,2,wren,timing of wren,no
+    1,ann,1,1.2,1,2,wren,timing of wren,no
+    1,ben,1,2,1,2,wren,timing of wren,
+    """
+  with_labels(["1,1.2,1,2,wren", "1,1.2,1,2,wren"], ["1,2,1,2,wren"], () => {
+    write_file("heard.csv", "{sheet_header}ann,1,1.2,1,2,wren,no")
+    command = "sounds.txt ann.csv ben.csv --verdicts heard.csv --csv doubts"
+    expect run_command(command) == printed(expected)
+    expect run_command("{command} --tolerance 1s") == printed(expected.replace("timing", "check"))
+  })
+}
+
+test "a mistake in a sheet is reported with its line, and nothing is printed" with scenarios {
+  command = "sounds.txt ann.csv ben.csv --verdicts heard.csv"
+  with_doubts(() => {
+    expect run_command(command)
+      == CommandResult { exit_code: 2, stderr: "dawn: \"heard.csv\": no such file or folder\n" }
+
+    write_file(
+      "heard.csv",
+      sheet_header + """
+        ann,47,51,2000,6500,blackcap,yes
+        ben,92,104,50,900,aircraft,no
+        ann,47,51,2000,6500,blackcap,garden warbler
+        """,
+    )
+    expect run_command("{command} --csv stretches") == CommandResult {
+      exit_code: 1,
+      stderr: "dawn: heard.csv:4: line 2 gives this label a different verdict\n",
+    }
+
+    expect run_command("sounds.txt ann.csv ben.csv --verdicts ann.csv") == CommandResult {
+      exit_code: 1,
+      stderr: "dawn: ann.csv:1: the header has no \"listener\" column\n",
+    }
+  })
+}
+
 test "a mistake is reported with its place, and nothing is printed" with scenarios {
   with_example(() => {
     write_file("cy.csv", "start,end,low,high,source\n1,2,3,4,dodo\n")

@@ -6,6 +6,7 @@ import ./labels { Label }
 import ./pairing
 import ./spans { Measure, Patch, Span }
 import ./tree { Category, Tree }
+import ./verdicts { Verdicts }
 import ./wording { Review }
 
 pub const outline = """
@@ -136,5 +137,11 @@ pub fn delayed(labels: [Label], delay: Measure) -> List<Label> {
 
 pub fn review_of(ann: [Label], ben: [Label], categories: Tree) -> Review {
   found = findings.reconcile(ann, ben, categories, 0.25)
-  Review { findings: found, tree: categories, first_name: "ann", second_name: "ben" }
+  Review {
+    findings: found,
+    verdicts: Verdicts.new(),
+    tree: categories,
+    first_name: "ann",
+    second_name: "ben",
+  }
 }

@@ -1,6 +1,6 @@
 // Picks the stretches of the recording that are worth hearing again.
+import ./doubts { is_worth_hearing }
 import ./findings { Finding }
-import ./gaps { unmarked_time }
 import ./labels { Label }
 import ./spans { Measure, Span }
 import ./tree { Tree }
@@ -17,20 +17,6 @@ pub data Stretch { time: Span, doubts: List<Finding> }
 // The stretch lists this doubt, and lasts through all of its labels.
 pub spec fn Stretch.plays(self, doubt: Finding) -> Bool {
   @doubts.has(doubt) and doubt.group.is_during(@time)
-}
-
-// Whether only listening again can settle it. A vaguer name or a different grouping is a matter of
-// habit, and so is timing, unless the listeners share less than half of the group's whole length.
-pub fn is_in_doubt(finding: Finding) -> Bool {
-  (first, second) = finding.group.extents() else return true
-  if finding.differences.has(:confusion) or finding.differences.has(:pitch) { return true }
-
-  // Each listener's gaps lie within the other's label in the pair that started the group. So they
-  // are all in the shared time, and no moment is taken off twice.
-  unmarked = unmarked_time(finding.group.first) + unmarked_time(finding.group.second)
-  shares_half = first.time.shared(second.time) is some(shared)
-    and (shared.length() - unmarked) * 2 >= first.time.hull(second.time).length()
-  finding.differences.has(:timing) and not shares_half
 }
 
 // Returns stretches that hold every doubt, those with the most doubts first. The findings have to
@@ -58,7 +44,7 @@ pub fn to_hear_again(findings: [Finding]) -> List<Stretch> {
       }
     }
 
-    if not is_in_doubt(finding) { continue }
+    if not is_worth_hearing(finding) { continue }
 
     time = with_margin(finding.group.extent().time)
     if find_room(found, time) is some(index) {

@@ -1,5 +1,6 @@
 // The results as CSV tables, for a spreadsheet or another program.
 import csv
+import ./doubts
 import ./findings
 import ./spans { Patch, format_measure }
 import ./stretches
@@ -101,16 +102,19 @@ fn doubt_rows(review: Review) -> List<Row> {
     ["group", "listener", "start", "end", "low", "high", "source", "why", "verdict"],
   ]
   for at, finding in review.findings {
-    if not stretches.is_in_doubt(finding) { continue }
+    if not doubts.is_doubt(finding, review.verdicts) { continue }
 
     why = review.reason(finding)
-    for (listener, labels) in [
-      (review.first_name, finding.group.first),
-      (review.second_name, finding.group.second),
+    for (listener, labels, is_first) in [
+      (review.first_name, finding.group.first, true),
+      (review.second_name, finding.group.second, false),
     ] {
       for label in labels.sorted() {
         origin: Row = ["{at + 1}", listener]
-        rows.push(origin + patch_cells(label.patch) + [review.tree.name(label.source), why, ""])
+        verdict = review.verdicts.on(label, is_first)?.cell(label, review.tree) else ""
+        rows.push(
+          origin + patch_cells(label.patch) + [review.tree.name(label.source), why, verdict]
+        )
       }
     }
   }

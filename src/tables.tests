@@ -3,6 +3,7 @@ import ./labels { Label }
 import ./samples { FewMarks, label, labels_of, morning, park, ragged_labels, review_of }
 import ./spans
 import ./tree { Tree }
+import ./verdicts { Listener }
 
 fn expect_agreed_reads_back(review: Review) {
   agreed = review.findings.filter_map(finding => finding.agreed)
@@ -20,9 +21,13 @@ test "the agreed table reads back with names that a spreadsheet would take for f
   expect_names_read_back(["-y", "'-y", "''-y", "=a", "+b", "@c", "d;=e", "'apapane"])
 }
 
-test "the agreed table reads back whatever signs the names have" (drawn: List<List<u8>>) {
+fn odd_name(picks: [u8]) -> Text {
   signs = ["y", "1", "-", "=", "+", "@", "'", "\"", ",", ";", "|", "\t", "\r", " ", "é", "＝"]
-  names = drawn.map(picks => Text(picks.map(pick => signs[pick % signs.size]).join("").trim()))
+  picks.map(pick => signs[pick % signs.size]).join("")
+}
+
+test "the agreed table reads back whatever signs the names have" (drawn: List<List<u8>>) {
+  names = drawn.map(picks => Text(odd_name(picks).trim()))
   expect_names_read_back(Set.of(names.filter(name => not name.is_empty())).keys())
 }
 
@@ -155,4 +160,49 @@ test "the sheet has the rows of `groups` for just the groups that are heard agai
   to_hear = printed(:stretches, review)
   expect F64(numbers.size) == to_hear.sum(row => number(row[2]))
   expect sheet.all(row => to_hear.any(one => one[3].contains(row[7])))
+}
+
+// Both listeners give one sound every name. Ann renames each label, and Ben says yes or no.
+fn expect_sheet_reads_back(names: [Text], first_name: Str, second_name: Str) {
+  categories = tree.parse(names.join("\n"))
+  marked = List.filled_by(names.size, at => Label { ..label("bird", 0, 1), source: at })
+  var writer = csv.Writer.for_people(',')
+  writer.write_row(["listener", "start", "end", "low", "high", "source", "verdict"])
+  for at, name in names {
+    writer.write_row([first_name, "0", "1", "4000", "9000", name, names[(at + 1) % names.size]])
+    writer.write_row([second_name, "0", "1", "4000", "9000", name, ["yes", "no"][at % 2]])
+  }
+
+  first = Listener { name: first_name, labels: marked }
+  second = Listener { name: second_name, labels: marked }
+  heard = verdicts.parse(writer.take_text(), first, second, categories)
+  review = Review {
+    ..review_of(marked, marked, categories),
+    verdicts: heard,
+    first_name,
+    second_name,
+  }
+
+  read = verdicts.parse(to_csv(:doubts, review), first, second, categories)
+  for one in marked {
+    expect heard.on(one, true) is not none and read.on(one, true) == heard.on(one, true)
+    expect read.on(one, false) == if one.source % 2 == 0 { :kept(one.source) } else { :rejected }
+  }
+}
+
+test "the sheet reads back with names that look like verdicts, formulas or each other" {
+  (first, second) =
+    each(("Ann", "ann"), ("ann", " ann"), ("-y", "'-y"), (" ", "  "), ("007", "'007"))
+  expect_sheet_reads_back(["wren", "No", "YES", "'no", "-y", "'-y", "true", "'true"], first, second)
+}
+
+test "the sheet reads back whatever signs the names have" (
+  drawn: List<List<u8>>,
+  ann: List<u8>,
+  ben: List<u8>,
+) {
+  names =
+    Set.of(drawn.map(picks => Text(odd_name(picks).trim())).filter(name => not name.is_empty()))
+  (first, second) = (odd_name(ann), odd_name(ben))
+  expect_sheet_reads_back(names.keys(), first, if first == second { "ben" } else { second })
 }

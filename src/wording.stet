@@ -1,11 +1,19 @@
 // The words for the findings, which the report and the CSV tables share.
+import ./doubts { is_worth_hearing }
 import ./findings { Finding }
 import ./labels { Label }
 import ./stretches { Stretch }
 import ./tree { Tree }
+import ./verdicts { Verdicts }
 
-// The findings, with the names that are needed to show them.
-pub data Review { findings: List<Finding>, tree: Tree, first_name: Text, second_name: Text }
+// The findings and any verdicts on them, with the names that are needed to show them.
+pub data Review {
+  findings: List<Finding>,
+  verdicts: Verdicts,
+  tree: Tree,
+  first_name: Text,
+  second_name: Text,
+}
 
 pub fn differences_text(finding: Finding) -> Text {
   finding.differences.map(difference => difference.text).join(", ")
@@ -32,8 +40,10 @@ pub fn Review.reason(self, doubt: Finding) -> Text {
     "{first} or {second}"
   } else if doubt.differences.has(:pitch) {
     "pitch of {@sources(group.labels())}"
-  } else {
+  } else if is_worth_hearing(doubt) {
     "timing of {@sources(group.labels())}"
+  } else {
+    "check of {@sources(group.labels())}"
   }
 }
 

@@ -1,0 +1,110 @@
+// What the listeners decided about each label on hearing it again, and the sheet that says so.
+import csv
+import unicode
+import ./labels { Column, Label, Rows, label_columns }
+import ./spans { Patch }
+import ./tree { Category, Tree }
+
+// A label is kept under a name, which for "yes" is its own.
+pub type Verdict = kept(Category) | rejected
+
+// A sheet knows a label by who wrote it and what it says, since its line and its group can change.
+data Key { is_first: Bool, patch: Patch, source: Category }
+
+fn key_of(label: Label, is_first: Bool) -> Key {
+  Key { is_first, patch: label.patch, source: label.source }
+}
+
+// `line` is the first row of the sheet that gave the verdict.
+data Entry { verdict: Verdict, line: Int }
+
+pub type Verdicts { by_label: Map<Key, Entry> }
+
+pub fn Verdicts.new() -> Verdicts { Verdicts { by_label: Map() } }
+
+// The verdict on this label from the first listener, or else from the second.
+pub fn Verdicts.on(self, label: Label, is_first: Bool) -> Verdict? {
+  @by_label.get(key_of(label, is_first))?.verdict
+}
+
+pub type Problem =
+  | unknown_verdict(cell: Text)
+  | unknown_listener(name: Text)
+  | no_such_label(listener: Text)
+  | disagrees(earlier_line: Int)
+
+pub data VerdictError { line: Int, problem: Problem }
+
+pub fn Problem.message(self) -> Text {
+  match self {
+    :unknown_verdict(cell) => "the verdict is \"{cell}\", not yes, no or a name from the tree"
+    :unknown_listener(name) => "\"{name}\" isn't one of the listeners"
+    :no_such_label(listener) => "{listener} has no label with these numbers and this source"
+    :disagrees(earlier_line) => "line {earlier_line} gives this label a different verdict"
+  }
+}
+
+pub data Listener { name: Str, labels: [Label] }
+
+// Reads a sheet. Rows with a blank verdict are ignored.
+pub fn parse(text: Str, first: Listener, second: Listener, tree: Tree) -> Verdicts {
+  var marked = Set.of(first.labels.map(label => key_of(label, true)))
+  marked.extend(second.labels.map(label => key_of(label, false)))
+
+  extra_columns: List<Column> = [:listener, :verdict]
+  var rows = Rows.new(text, label_columns + extra_columns), found = Verdicts.new()
+  while rows.next() {
+    cell = rows.cell(:verdict).trim()
+    if cell.is_empty() { continue }
+
+    label = rows.label(tree)
+    line = label.line
+    name = rows.cell(:listener)
+    is_first = names_the_first(name, first.name, second.name)
+      else fail VerdictError { line, problem: :unknown_listener(name) }
+    key = key_of(label, is_first)
+    if not marked.has(key) {
+      fail VerdictError { line, problem: :no_such_label(name.trim()) }
+    }
+
+    verdict = read_verdict(cell, label, tree)
+      else fail VerdictError { line, problem: :unknown_verdict(cell) }
+    earliest = found.by_label.get_or_insert(key, Entry { verdict, line })
+    if earliest.verdict != verdict {
+      fail VerdictError { line, problem: :disagrees(earliest.line) }
+    }
+  }
+
+  found
+}
+
+// Returns none if the cell names neither listener. Two files' names may differ only in case or in
+// spaces, so those are ignored only when there's no closer match.
+fn names_the_first(cell: Str, first: Str, second: Str) -> Bool? {
+  for name in [csv.unescape_formula(cell), csv.unescape_formula(cell.trim()), Text(cell.trim())] {
+    if name == first or name == second { return name == first }
+
+    key = unicode.name_key(name)
+    fits_first = key == unicode.name_key(first)
+    if fits_first != (key == unicode.name_key(second)) { return fits_first }
+  }
+
+  none
+}
+
+// The two words outrank any category of the same name, however the tree would let that be spelled.
+fn read_verdict(cell: Str, label: Label, tree: Tree) -> Verdict? {
+  match unicode.name_key(csv.unescape_formula(cell)) {
+    "yes" => :kept(label.source)
+    "no" => :rejected
+    else => :kept(try labels.find_source(cell, tree))
+  }
+}
+
+// What the sheet says for this verdict on this label.
+pub fn Verdict.cell(self, label: Label, tree: Tree) -> Text {
+  match self {
+    :kept(source) => if source == label.source { "yes" } else { tree.name(source) }
+    :rejected => "no"
+  }
+}
