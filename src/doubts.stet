@@ -1,6 +1,7 @@
-// Which groups are doubts.
+// Which groups are doubts, and which of those are settled.
 import ./findings { Finding }
 import ./gaps { unmarked_time }
+import ./groups { Group }
 import ./verdicts { Verdicts }
 
 // Whether only listening again can settle it. A vaguer name or a different grouping is a matter of
@@ -17,9 +18,28 @@ pub fn is_worth_hearing(finding: Finding) -> Bool {
   finding.differences.has(:timing) and not shares_half
 }
 
-// A verdict on any of its labels makes a doubt of a group, even if the listeners agreed.
-pub fn is_doubt(finding: Finding, verdicts: Verdicts) -> Bool {
-  is_worth_hearing(finding)
-    or finding.group.first.any(label => verdicts.on(label, true) is not none)
-    or finding.group.second.any(label => verdicts.on(label, false) is not none)
+pub table Standing {
+  no_doubt
+  open
+  settled
+}
+
+pub spec fn is_settled(group: Group, verdicts: Verdicts) -> Bool {
+  group.first.all(label => verdicts.on(label, true) is not none)
+    and group.second.all(label => verdicts.on(label, false) is not none)
+}
+
+// A verdict on any of its labels makes a doubt of a group, even if the listeners agreed. A verdict
+// on every one settles it.
+pub fn standing(finding: Finding, verdicts: Verdicts) -> Standing {
+  group = finding.group
+  decided = group.first.count(label => verdicts.on(label, true) is not none)
+    + group.second.count(label => verdicts.on(label, false) is not none)
+  if decided == group.first.size + group.second.size {
+    :settled
+  } else if decided > 0 or is_worth_hearing(finding) {
+    :open
+  } else {
+    :no_doubt
+  }
 }

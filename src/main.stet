@@ -84,7 +84,14 @@ fn read_review(options: Options) -> Review {
 
   tolerance = Measure.units(options.tolerance.micros())
   found = findings.reconcile(first, second, categories, tolerance)
-  Review { findings: found, verdicts: heard, tree: categories, first_name, second_name }
+  Review {
+    findings: found,
+    verdicts: heard,
+    has_sheet: options.verdicts is not none,
+    tree: categories,
+    first_name,
+    second_name,
+  }
 }
 
 // Listeners are named after their files, unless that wouldn't tell them apart.

@@ -511,6 +511,67 @@ test "a verdict survives a new tolerance, and covers a label that's written twic
   })
 }
 
+test "the report counts the settled doubts, and lists only the open ones" with scenarios {
+  sheet = """
+    group,listener,start,end,low,high,source,why,verdict
+    3,ann,47,51,2000,6500,blackcap,blackcap (ann) or garden warbler (ben),yes
+    3,ben,47.1,51.2,1800,6500,garden warbler,blackcap (ann) or garden warbler (ben),no
+    4,ann,48,52.5,300,800,wood pigeon,wood pigeon missed by ben,
+    5,ann,75,79,2000,6500,blackcap,blackcap (ann) or garden warbler (ben),no
+    5,ben,75.2,79.1,1800,6000,garden warbler,blackcap (ann) or garden warbler (ben),
+    6,ben,92,104,50,900,aircraft,aircraft missed by ann,traffic
+    """
+  expected = """
+    Agreed labels
+    group    start      end         Hz  source   differences
+        1  0:02.10  0:06.00  3600-8800  wren
+        2  0:21.10  0:24.00  1500-7000  thrush   specificity
+        3  0:47.10  0:51.00  2000-6500  warbler  confusion
+        5  1:15.20  1:19.00  2000-6000  warbler  confusion
+
+    6 groups, from 5 labels by ann and 5 by ben
+    1  marked alike
+    1  missed by ann
+    1  missed by ben
+    0  kept apart from a sound in another pitch range
+    2  given conflicting names (confusion)
+    1  named more or less specifically (specificity)
+    0  split up differently (grouping)
+    0  started or ended differently (timing)
+    0  marked at different pitches (pitch)
+
+    Common confusions
+    sounds  ann        ben             difference
+         2  blackcap   garden warbler  confusion
+         1  blackbird  thrush          specificity
+
+    Stretches to hear again (doubts settled: 2 of 4)
+      start      end  why
+    0:47.00  0:53.50  wood pigeon missed by ben
+    1:14.00  1:20.10  blackcap (ann) or garden warbler (ben)
+    """
+  with_doubts(() => {
+    write_file("heard.csv", sheet)
+    expect run_command("sounds.txt ann.csv ben.csv --verdicts heard.csv") == printed(expected)
+  })
+}
+
+test "a verdict on a sound that was agreed opens a doubt, and another settles it" with scenarios {
+  command = "sounds.txt ann.csv ben.csv --verdicts heard.csv"
+  with_labels(["1,2,1,2,wren"], ["1,2,1,2,wren"], () => {
+    write_file("heard.csv", sheet_header)
+    expect run_command(command).stdout.ends_with("again (doubts settled: 0 of 0)\nnone\n")
+
+    write_file("heard.csv", "{sheet_header}ben,1,2,1,2,wren,no")
+    expect run_command(command).stdout.contains("again (doubts settled: 0 of 1)\n")
+    expect run_command("{command} --csv stretches")
+      == printed("start,end,doubts,why\n0,3,1,check of wren")
+
+    write_file("heard.csv", "{sheet_header}ben,1,2,1,2,wren,no\nann,1,2,1,2,wren,no")
+    expect run_command(command).stdout.ends_with("again (doubts settled: 1 of 1)\nnone\n")
+  })
+}
+
 test "a mistake in a sheet is reported with its line, and nothing is printed" with scenarios {
   command = "sounds.txt ann.csv ben.csv --verdicts heard.csv"
   with_doubts(() => {

@@ -71,7 +71,7 @@ fn confusions(review: Review, top: Int) -> Text {
 }
 
 fn to_hear_again(review: Review, top: Int) -> Text {
-  all = stretches.to_hear_again(review.findings)
+  all = stretches.to_hear_again(review.findings, review.verdicts)
   var rows = List<Row>()
   for stretch in all.first_items(top) {
     for at, reason in review.reasons(stretch) {
@@ -85,8 +85,17 @@ fn to_hear_again(review: Review, top: Int) -> Text {
     }
   }
 
-  section("Stretches to hear again", ["start", "end", "why"], rows, [:right, :right])
-    + rest(all.size - top, "stretches")
+  section("Stretches to hear again{progress(review)}", ["start", "end", "why"], rows, [
+    :right,
+    :right,
+  ]) + rest(all.size - top, "stretches")
+}
+
+fn progress(review: Review) -> Text {
+  if not review.has_sheet { return "" }
+
+  settled = review.count(:settled)
+  " (doubts settled: {settled.with_commas()} of {(settled + review.count(:open)).with_commas()})"
 }
 
 fn section(title: Str, take header: Row, rows: [Row], alignments: [Align]) -> Text {

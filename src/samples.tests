@@ -6,7 +6,7 @@ import ./labels { Label }
 import ./pairing
 import ./spans { Measure, Patch, Span }
 import ./tree { Category, Tree }
-import ./verdicts { Verdicts }
+import ./verdicts { Listener, Verdicts }
 import ./wording { Review }
 
 pub const outline = """
@@ -133,6 +133,37 @@ pub fn delayed(labels: [Label], delay: Measure) -> List<Label> {
     time = Span { low: one.patch.time.low + delay, high: one.patch.time.high + delay }
     Label { ..one, patch: Patch { ..one.patch, time } }
   })
+}
+
+// A sheet with verdicts on a quarter, a half, three quarters or all of the labels. Its new names
+// are few, so that the listeners' labels often end up with the same one.
+pub fn drawn_sheet(edit rng: random.Rng, ann: [Label], ben: [Label]) -> Text {
+  categories = park()
+  choices = ["yes", "yes", "no", "wren", "wren", "thrush"]
+  quarters = 1 + rng.below(4)
+  var rows = Map<Text, Text>()
+  for (listener, marked) in [("ann", ann), ("ben", ben)] {
+    for one in marked {
+      (time, pitch) = (one.patch.time, one.patch.pitch)
+      numbers = "{time.low},{time.high},{pitch.low},{pitch.high}"
+      rows["{listener},{numbers},{categories.name(one.source)}"] = if rng.below(4) < quarters {
+        choices[rng.below(choices.size)]
+      } else {
+        ""
+      }
+    }
+  }
+
+  "listener,start,end,low,high,source,verdict\n"
+    + rows.map((row, verdict) => "{row},{verdict}\n").join("")
+}
+
+pub fn verdicts_of(sheet: Str, first: (Str, [Label]), second: (Str, [Label])) -> Verdicts {
+  listeners =
+    (Listener { name: first.0, labels: first.1 }, Listener { name: second.0, labels: second.1 })
+  verdicts.parse(sheet, listeners.0, listeners.1, park()) catch _ {
+    panic("the sheet fits the labels")
+  }
 }
 
 pub fn review_of(ann: [Label], ben: [Label], categories: Tree) -> Review {

@@ -1,9 +1,10 @@
 // Picks the stretches of the recording that are worth hearing again.
-import ./doubts { is_worth_hearing }
+import ./doubts { is_settled, standing }
 import ./findings { Finding }
 import ./labels { Label }
 import ./spans { Measure, Span }
 import ./tree { Tree }
+import ./verdicts { Verdicts }
 
 // Seconds to play before and after a sound, so that it can be picked out.
 const margin: Measure = 1
@@ -19,32 +20,31 @@ pub spec fn Stretch.plays(self, doubt: Finding) -> Bool {
   @doubts.has(doubt) and doubt.group.is_during(@time)
 }
 
-// Returns stretches that hold every doubt, those with the most doubts first. The findings have to
-// be in order of time.
-pub fn to_hear_again(findings: [Finding]) -> List<Stretch> {
-  // A sound that only one listener marked is always in a stretch, from its start to its end.
+// Returns stretches that hold every open doubt, those with the most doubts first. The findings have
+// to be in order of time.
+pub fn to_hear_again(findings: [Finding], verdicts: Verdicts) -> List<Stretch> {
+  // Until it's settled, a sound that only one listener marked is in a stretch, from its start to
+  // its end.
   claim every finding in findings {
-    if finding.group.is_one_sided() { result.any(stretch => stretch.plays(finding)) }
+    if finding.group.is_one_sided() and not is_settled(finding.group, verdicts) {
+      result.any(stretch => stretch.plays(finding))
+    }
   }
 
   // So is one that they gave conflicting names, or marked at different pitches.
   claim every finding in findings {
     if finding.differences.has(:confusion) or finding.differences.has(:pitch) {
-      result.any(stretch => stretch.plays(finding))
+      is_settled(finding.group, verdicts) or result.any(stretch => stretch.plays(finding))
     }
   }
 
   var found = List<Stretch>()
   for at, finding in findings {
     invariant every done in findings[..at] {
-      if done.group.is_one_sided()
-          or done.differences.has(:confusion)
-          or done.differences.has(:pitch) {
-        found.any(stretch => stretch.plays(done))
-      }
+      if standing(done, verdicts) is :open { found.any(stretch => stretch.plays(done)) }
     }
 
-    if not is_worth_hearing(finding) { continue }
+    if standing(finding, verdicts) is not :open { continue }
 
     time = with_margin(finding.group.extent().time)
     if find_room(found, time) is some(index) {
@@ -64,11 +64,14 @@ pub proof fn slivers_are_heard_again(
   second: [Label],
   tree: Tree,
   tolerance: Measure,
+  verdicts: Verdicts,
 ) {
   claim if findings.reconcile(first, second, tree, tolerance) returns found {
-    if to_hear_again(found) returns stretches {
+    if to_hear_again(found, verdicts) returns stretches {
       every finding in found {
-        if finding.rests_on_a_sliver() { stretches.any(stretch => stretch.plays(finding)) }
+        if finding.rests_on_a_sliver() and not is_settled(finding.group, verdicts) {
+          stretches.any(stretch => stretch.plays(finding))
+        }
       }
     }
   }

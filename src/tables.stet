@@ -84,7 +84,7 @@ fn confusion_rows(review: Review) -> List<Row> {
 
 fn stretch_rows(review: Review) -> List<Row> {
   var rows: List<Row> = [["start", "end", "doubts", "why"]]
-  for stretch in stretches.to_hear_again(review.findings) {
+  for stretch in stretches.to_hear_again(review.findings, review.verdicts) {
     rows.push([
       format_measure(stretch.time.low),
       format_measure(stretch.time.high),
@@ -102,7 +102,7 @@ fn doubt_rows(review: Review) -> List<Row> {
     ["group", "listener", "start", "end", "low", "high", "source", "why", "verdict"],
   ]
   for at, finding in review.findings {
-    if not doubts.is_doubt(finding, review.verdicts) { continue }
+    if doubts.standing(finding, review.verdicts) is :no_doubt { continue }
 
     why = review.reason(finding)
     for (listener, labels, is_first) in [

@@ -1,6 +1,8 @@
 import random
 import ./labels { Label }
-import ./samples { FewMarks, label, labels_of, morning, park, ragged_labels, review_of }
+import ./samples {
+  FewMarks, label, labels_of, morning, park, ragged_labels, review_of, drawn_sheet, verdicts_of,
+}
 import ./spans
 import ./tree { Tree }
 import ./verdicts { Listener }
@@ -205,4 +207,24 @@ test "the sheet reads back whatever signs the names have" (
     Set.of(drawn.map(picks => Text(odd_name(picks).trim())).filter(name => not name.is_empty()))
   (first, second) = (odd_name(ann), odd_name(ben))
   expect_sheet_reads_back(names.keys(), first, if first == second { "ben" } else { second })
+}
+
+test "verdicts change nothing in the agreed, groups and confusions tables" (seed: u32) {
+  var rng = random.new(seed)
+  (ann, ben) = (morning(edit rng), morning(edit rng))
+  review = review_of(ann, ben, park())
+  heard = verdicts_of(drawn_sheet(edit rng, ann, ben), ("ann", ann), ("ben", ben))
+  for table in [Table.agreed, Table.groups, Table.confusions] {
+    expect to_csv(table, Review { ..review, verdicts: heard }) == to_csv(table, review)
+  }
+}
+
+test "the printed sheet keeps every verdict that was read" (seed: u32) {
+  var rng = random.new(seed)
+  (ann, ben) = (morning(edit rng), morning(edit rng))
+  heard = verdicts_of(drawn_sheet(edit rng, ann, ben), ("ann", ann), ("ben", ben))
+  sheet = to_csv(:doubts, Review { ..review_of(ann, ben, park()), verdicts: heard })
+  read = verdicts_of(sheet, ("ann", ann), ("ben", ben))
+  expect ann.all(one => read.on(one, true) == heard.on(one, true))
+  expect ben.all(one => read.on(one, false) == heard.on(one, false))
 }

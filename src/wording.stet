@@ -1,5 +1,5 @@
 // The words for the findings, which the report and the CSV tables share.
-import ./doubts { is_worth_hearing }
+import ./doubts { Standing, is_worth_hearing }
 import ./findings { Finding }
 import ./labels { Label }
 import ./stretches { Stretch }
@@ -10,9 +10,15 @@ import ./verdicts { Verdicts }
 pub data Review {
   findings: List<Finding>,
   verdicts: Verdicts,
+  // A sheet was read, even if it had no verdicts yet.
+  has_sheet: Bool = false,
   tree: Tree,
   first_name: Text,
   second_name: Text,
+}
+
+pub fn Review.count(self, standing: Standing) -> Int {
+  @findings.count(finding => doubts.standing(finding, @verdicts) == standing)
 }
 
 pub fn differences_text(finding: Finding) -> Text {
