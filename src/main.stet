@@ -129,5 +129,10 @@ fn main() -> u8 {
     return report_error(3, "the output is incomplete: {e}")
   }
 
+  if options.csv is some(:final) {
+    open = review.count(:open)
+    if open > 0 { io.print_error("open doubts: {open}") }
+  }
+
   0
 }

@@ -572,6 +572,93 @@ test "a verdict on a sound that was agreed opens a doubt, and another settles it
   })
 }
 
+test "without verdicts, the final labels are the agreed ones that aren't in doubt" with scenarios {
+  expected = """
+    start,end,low,high,source,group,basis
+    2.1,6,3600,8800,wren,1,agreed
+    21.1,24,1500,7000,thrush,2,agreed
+    """
+  with_doubts(() => {
+    expect run_command("sounds.txt ann.csv ben.csv --csv final")
+      == CommandResult { stdout: "{expected}\n", stderr: "open doubts: 4\n" }
+  })
+}
+
+test "a full sheet gives the same final labels, whichever file comes first" with scenarios {
+  sheet = """
+    group,listener,start,end,low,high,source,why,verdict
+    3,ann,47,51,2000,6500,blackcap,blackcap (ann) or garden warbler (ben),yes
+    3,ben,47.1,51.2,1800,6500,garden warbler,blackcap (ann) or garden warbler (ben),blackcap
+    4,ann,48,52.5,300,800,wood pigeon,wood pigeon missed by ben,yes
+    5,ann,75,79,2000,6500,blackcap,blackcap (ann) or garden warbler (ben),no
+    5,ben,75.2,79.1,1800,6000,garden warbler,blackcap (ann) or garden warbler (ben),yes
+    6,ben,92,104,50,900,aircraft,aircraft missed by ann,no
+    """
+  expected = """
+    start,end,low,high,source,group,basis
+    2.1,6,3600,8800,wren,1,agreed
+    21.1,24,1500,7000,thrush,2,agreed
+    47.1,51,2000,6500,blackcap,3,verdict
+    48,52.5,300,800,wood pigeon,4,verdict
+    75.2,79.1,1800,6000,garden warbler,5,verdict
+    """
+  files = each("ann.csv ben.csv", "ben.csv ann.csv")
+  with_doubts(() => {
+    write_file("heard.csv", sheet)
+    expect run_command("sounds.txt {files} --verdicts heard.csv --csv final") == printed(expected)
+
+    write_file("final.csv", expected)
+    expect run_command("sounds.txt final.csv ann.csv").exit_code == 0
+  })
+}
+
+test "kept labels of one name give one final label if they overlap solidly" with scenarios {
+  ann_rows = [
+    "0,3,2000,6500,blackcap", "5,7,3500,6500,wren", "9,12,2200,6000,blackcap",
+    "16,19,2000,6500,blackcap", "100,104,1000,3000,bird", "120,124,1000,2999,bird",
+    "140,142,3500,9000,wren", "144,146,3500,9000,wren", "160,162,2500,9000,robin",
+  ]
+  ben_rows = [
+    "0.5,20,1800,6400,garden warbler",
+    "100,104,2000,6500,blackcap",
+    "120,124,2000,6500,blackcap",
+    "140,146,3500,9000,wren",
+    "160,162,2500,9000,robin",
+  ]
+  sheet = """
+    listener,start,end,low,high,source,verdict
+    ann,0,3,2000,6500,blackcap,yes
+    ann,5,7,3500,6500,wren,yes
+    ann,9,12,2200,6000,blackcap,yes
+    ann,16,19,2000,6500,blackcap,no
+    ann,100,104,1000,3000,bird,blackcap
+    ann,120,124,1000,2999,bird,blackcap
+    ann,140,142,3500,9000,wren,yes
+    ann,144,146,3500,9000,wren,yes
+    ann,160,162,2500,9000,robin,no
+    ben,0.5,20,1800,6400,garden warbler,blackcap
+    ben,100,104,2000,6500,blackcap,yes
+    ben,120,124,2000,6500,blackcap,yes
+    ben,140,146,3500,9000,wren,no
+    """
+  expected = """
+    start,end,low,high,source,group,basis
+    0.5,12,2000,6400,blackcap,1,verdict
+    5,7,3500,6500,wren,2,verdict
+    100,104,2000,3000,blackcap,3,verdict
+    120,124,1000,2999,blackcap,4,verdict
+    120,124,2000,6500,blackcap,4,verdict
+    140,142,3500,9000,wren,5,verdict
+    144,146,3500,9000,wren,5,verdict
+    """
+  with_labels(ann_rows, ben_rows, () => {
+    write_file("sounds.txt", sounds)
+    write_file("heard.csv", sheet)
+    expect run_command("sounds.txt ann.csv ben.csv --verdicts heard.csv --csv final")
+      == CommandResult { stdout: "{expected}\n", stderr: "open doubts: 1\n" }
+  })
+}
+
 test "a mistake in a sheet is reported with its line, and nothing is printed" with scenarios {
   command = "sounds.txt ann.csv ben.csv --verdicts heard.csv"
   with_doubts(() => {
@@ -589,6 +676,15 @@ test "a mistake in a sheet is reported with its line, and nothing is printed" wi
     expect run_command("{command} --csv stretches") == CommandResult {
       exit_code: 1,
       stderr: "dawn: heard.csv:4: line 2 gives this label a different verdict\n",
+    }
+
+    write_file(
+      "heard.csv",
+      "{sheet_header}ann,48,52.5,300,800,wood pigeon,yes\nann,92,104,50,900,aircraft,no",
+    )
+    expect run_command("{command} --csv final") == CommandResult {
+      exit_code: 1,
+      stderr: "dawn: heard.csv:3: ann has no label with these numbers and this source\n",
     }
 
     expect run_command("sounds.txt ann.csv ben.csv --verdicts ann.csv") == CommandResult {

@@ -1,6 +1,7 @@
 // The results as CSV tables, for a spreadsheet or another program.
 import csv
 import ./doubts
+import ./finals
 import ./findings
 import ./spans { Patch, format_measure }
 import ./stretches
@@ -12,6 +13,7 @@ pub table Table {
   confusions
   stretches
   doubts
+  final
 }
 
 pub fn to_csv(table: Table, review: Review) -> Text {
@@ -21,6 +23,7 @@ pub fn to_csv(table: Table, review: Review) -> Text {
     :confusions => confusion_rows(review)
     :stretches => stretch_rows(review)
     :doubts => doubt_rows(review)
+    :final => final_rows(review)
   }
 
   var writer = csv.Writer.for_people(',', line_ending: :lf)
@@ -116,6 +119,20 @@ fn doubt_rows(review: Review) -> List<Row> {
           origin + patch_cells(label.patch) + [review.tree.name(label.source), why, verdict]
         )
       }
+    }
+  }
+
+  rows
+}
+
+// These have the columns of a listener's file too.
+fn final_rows(review: Review) -> List<Row> {
+  var rows: List<Row> = [["start", "end", "low", "high", "source", "group", "basis"]]
+  for at, finding in review.findings {
+    for label in finals.final_labels(finding, review.verdicts) {
+      rows.push(
+        patch_cells(label.patch) + [review.tree.name(label.source), "{at + 1}", label.basis.name]
+      )
     }
   }
 

@@ -11,6 +11,9 @@ fn expect_agreed_reads_back(review: Review) {
   agreed = review.findings.filter_map(finding => finding.agreed)
   read = labels.parse(to_csv(:agreed, review), review.tree)
   expect read.map(one => (one.patch, one.source)) == agreed.map(one => (one.patch, one.source))
+
+  // None of these reviews has a doubt, so the final labels are the same.
+  expect labels.parse(to_csv(:final, review), review.tree) == read
 }
 
 fn expect_names_read_back(names: [Text]) {
@@ -146,7 +149,11 @@ test "a group differs in pitch just if under half is shared, and then it's heard
 test "no table lets a spreadsheet run a name as a formula" {
   (ann, ben) =
     (Label { ..label("bird", 0, 1), source: 1 }, Label { ..label("bird", 0, 1), source: 2 })
-  cells = printed(each(Table.all), review_of([ann], [ben], tree.parse("=x\n =y\n =z"))).join([])
+  table = each(Table.all)
+
+  // A confusion has no final label, so that table gets two labels that agree.
+  other = if table is :final { ann } else { ben }
+  cells = printed(table, review_of([ann], [other], tree.parse("=x\n =y\n =z"))).join([])
   expect cells.any(cell => cell.starts_with("'=")) and not cells.any(cell => cell.starts_with("="))
 }
 
@@ -227,4 +234,72 @@ test "the printed sheet keeps every verdict that was read" (seed: u32) {
   read = verdicts_of(sheet, ("ann", ann), ("ben", ben))
   expect ann.all(one => read.on(one, true) == heard.on(one, true))
   expect ben.all(one => read.on(one, false) == heard.on(one, false))
+}
+
+test "exchanging the files changes no final label" (seed: u32) {
+  var rng = random.new(seed)
+  (ann, ben) = (morning(edit rng), morning(edit rng))
+  sheet = drawn_sheet(edit rng, ann, ben)
+  review = Review {
+    ..review_of(ann, ben, park()),
+    verdicts: verdicts_of(sheet, ("ann", ann), ("ben", ben)),
+  }
+
+  exchanged = Review {
+    ..review_of(ben, ann, park()),
+    verdicts: verdicts_of(sheet, ("ben", ben), ("ann", ann)),
+  }
+
+  expect to_csv(:final, exchanged) == to_csv(:final, review)
+}
+
+// A plain model of a settled doubt's final rows, worked out from its rows in the sheet.
+fn plain_final_rows(group: [Row]) -> List<Row> {
+  var found = List<Row>()
+  for name in samples.outline.lines().map(line => Text(line.trim())) {
+    kept = group.filter(row => row[8] == name or (row[8] == "yes" and row[6] == name))
+    sides = ["ann", "ben"].map(listener => kept.filter(row => row[1] == listener))
+    boxes: List<Row> = if plain_shared(sides, 2) is some(time)
+        and plain_shared(sides, 4) is some(pitch) {
+      [time + pitch]
+    } else {
+      kept.map(row => copy row[2..6])
+    }
+
+    for box in boxes { found.push(box + [name, group[0][0], "verdict"]) }
+  }
+
+  found.sorted_by(row => row[..4].map(number))
+}
+
+// What both sides span in this column and the next, if that's at least half of either's span.
+fn plain_shared(sides: [List<Row>], column: Size) -> Row? {
+  var lows = List<Text>(), highs = List<Text>()
+  for side in sides {
+    lows.push((try side.min_by(row => number(row[column])))[column])
+    highs.push((try side.max_by(row => number(row[column + 1])))[column + 1])
+  }
+
+  (low, high) = (try lows.max_by(number), try highs.min_by(number))
+  is_solid =
+    [0, 1].any(at => (number(high) - number(low)) * 2 >= number(highs[at]) - number(lows[at]))
+  if is_solid { [low, high] } else { none }
+}
+
+test "the final table is what a plain model makes of the sheet and the agreed table" (seed: u32) {
+  var rng = random.new(seed)
+  (ann, ben) = (morning(edit rng), morning(edit rng))
+  heard = verdicts_of(drawn_sheet(edit rng, ann, ben), ("ann", ann), ("ben", ben))
+  review = Review { ..review_of(ann, ben, park()), verdicts: heard }
+  sheet = printed(:doubts, review)
+  var expected = List<Row>()
+  for row in printed(:agreed, review) {
+    if not sheet.any(doubt => doubt[0] == row[5]) { expected.push(row[..6] + ["agreed"]) }
+  }
+
+  for group in sheet.chunks_by(row => row[0]) {
+    if group.all(row => not row[8].is_empty()) { expected.extend(plain_final_rows(group)) }
+  }
+
+  expect printed(:final, review) == expected.sorted_by(row => number(row[5]))
 }
