@@ -3,7 +3,7 @@
 
 Three birds sing over each other: first each in its own pitch range, and then all in the same one.
 The program has to find exactly the planted groups, names and differences, whichever file comes
-first.
+first. With a verdict on every label, it has to give back each song that wasn't rejected, once.
 """
 import collections
 import csv
@@ -82,8 +82,8 @@ def join_missed_to_confusions(sounds):
     return list(groups.values())
 
 
-def run(table, first, second):
-    command = [os.environ["PROGRAM"], "tree", first, second, "--csv", table]
+def run(table, first, second, *options):
+    command = [os.environ["PROGRAM"], "tree", first, second, "--csv", table, *options]
     output = subprocess.run(command, check=True, capture_output=True, text=True).stdout
     return list(csv.DictReader(output.splitlines()))
 
@@ -94,6 +94,33 @@ def found_groups(first, second):
     for row in run("groups", first, second):
         members[row["group"], row["differences"]].append((row["listener"], int(row["line"])))
     return sorted((sorted(lines), kind, agreed.get(n)) for (n, kind), lines in members.items())
+
+
+def check_verdicts(sounds):
+    """Rejects every tenth sound, and says that each of the others is the rare bird of family 0."""
+    sound_at = {place: n for n, sound in enumerate(sounds) for place in sound.lines}
+    labels = run("groups", "ann", "ben")
+    kept = set()
+    for row in labels:
+        is_kept = sound_at[row["listener"], int(row["line"])] % 10 > 0
+        row["verdict"] = "rare 0" if is_kept else "no"
+        if is_kept:
+            kept.add(int(row["group"]))
+    with open("heard", "w") as file:
+        writer = csv.DictWriter(file, labels[0].keys())
+        writer.writeheader()
+        writer.writerows(labels)
+
+    sheet = run("doubts", "ann", "ben", "--verdicts", "heard")
+    assert [row["verdict"] for row in sheet] == [
+        "yes" if row["verdict"] == row["source"] else row["verdict"] for row in labels
+    ]
+    assert run("stretches", "ann", "ben", "--verdicts", "heard") == []
+
+    final = run("final", "ann", "ben", "--verdicts", "heard")
+    assert [int(row["group"]) for row in final] == sorted(kept)
+    assert {(row["source"], row["basis"]) for row in final} == {("rare 0", "verdict")}
+    assert run("final", "ben", "ann", "--verdicts", "heard") == final
 
 
 for shares_pitch in [False, True]:
@@ -111,3 +138,7 @@ for shares_pitch in [False, True]:
     stretches = run("stretches", "ann", "ben")
     assert sum(int(row["doubts"]) for row in stretches) == counts["missed"] + counts["confusion"]
     assert all(float(row["end"]) - float(row["start"]) <= 30 for row in stretches)
+
+    # In separate pitch ranges, each group is one song.
+    if not shares_pitch:
+        check_verdicts(sounds)
