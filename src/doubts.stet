@@ -24,6 +24,12 @@ pub table Standing {
   settled
 }
 
+pub spec fn is_doubt(finding: Finding, verdicts: Verdicts) -> Bool {
+  is_worth_hearing(finding)
+    or finding.group.first.any(label => verdicts.on(label, true) is not none)
+    or finding.group.second.any(label => verdicts.on(label, false) is not none)
+}
+
 pub spec fn is_settled(group: Group, verdicts: Verdicts) -> Bool {
   group.first.all(label => verdicts.on(label, true) is not none)
     and group.second.all(label => verdicts.on(label, false) is not none)
@@ -32,6 +38,9 @@ pub spec fn is_settled(group: Group, verdicts: Verdicts) -> Bool {
 // A verdict on any of its labels makes a doubt of a group, even if the listeners agreed. A verdict
 // on every one settles it.
 pub fn standing(finding: Finding, verdicts: Verdicts) -> Standing {
+  claim (result is :settled) == is_settled(finding.group, verdicts)
+  claim (result is not :no_doubt) == is_doubt(finding, verdicts)
+
   group = finding.group
   decided = group.first.count(label => verdicts.on(label, true) is not none)
     + group.second.count(label => verdicts.on(label, false) is not none)

@@ -1,5 +1,5 @@
 // Picks the stretches of the recording that are worth hearing again.
-import ./doubts { is_settled, standing }
+import ./doubts { is_doubt, is_settled, standing }
 import ./findings { Finding }
 import ./labels { Label }
 import ./spans { Measure, Span }
@@ -23,6 +23,19 @@ pub spec fn Stretch.plays(self, doubt: Finding) -> Bool {
 // Returns stretches that hold every open doubt, those with the most doubts first. The findings have
 // to be in order of time.
 pub fn to_hear_again(findings: [Finding], verdicts: Verdicts) -> List<Stretch> {
+  // Every doubt is either settled or in a stretch, and a stretch lists only open doubts.
+  claim every finding in findings {
+    if is_doubt(finding, verdicts) {
+      is_settled(finding.group, verdicts) or result.any(stretch => stretch.plays(finding))
+    }
+  }
+
+  claim every stretch in result {
+    every doubt in stretch.doubts {
+      is_doubt(doubt, verdicts) and not is_settled(doubt.group, verdicts)
+    }
+  }
+
   // Until it's settled, a sound that only one listener marked is in a stretch, from its start to
   // its end.
   claim every finding in findings {
