@@ -1,7 +1,9 @@
 // The finished labels: those that the listeners agreed on, and those that their verdicts kept.
-import ./doubts { standing }
+part proofs/finals
+
+import ./doubts { is_doubt, is_settled, standing }
 import ./findings { Finding }
-import ./groups { hull }
+import ./groups { Group, hull, reaches }
 import ./labels { Label }
 import ./links
 import ./spans { Patch }
@@ -15,8 +17,86 @@ pub table Basis {
 
 pub data FinalLabel { patch: Patch, source: Category, basis: Basis }
 
+// The listener's labels that verdicts kept under this name. A rejected label is never among them.
+spec fn kept_as(source: Category, labels: [Label], is_first: Bool, verdicts: Verdicts) -> [Label] {
+  labels.filter(label => verdicts.on(label, is_first) is some(:kept(name)) and name == source)
+}
+
+// It runs from the labels' first start to their last end, and from their lowest to their highest.
+spec fn is_extent(patch: Patch, labels: [Label]) -> Bool {
+  reaches(labels, patch)
+    and labels.all(
+      label => patch.time.holds(label.patch.time) and patch.pitch.holds(label.patch.pitch)
+    )
+}
+
+spec fn are_one_sound(first: [Label], second: [Label]) -> Bool {
+  any a: Patch, b: Patch {
+    is_extent(a, first) and is_extent(b, second) and links.overlap_solidly(a, b)
+  }
+}
+
+// It's what both listeners' labels span if they're one sound, and otherwise one label's own patch.
+spec fn is_made_from(patch: Patch, first: [Label], second: [Label]) -> Bool {
+  if are_one_sound(first, second) {
+    any a: Patch, b: Patch {
+      is_extent(a, first) and is_extent(b, second) and a.shared(b) == patch
+    }
+  } else {
+    first.any(label => label.patch == patch) or second.any(label => label.patch == patch)
+  }
+}
+
+spec fn is_given_by(label: FinalLabel, group: Group, verdicts: Verdicts) -> Bool {
+  label.basis is :verdict
+    and is_made_from(
+      label.patch,
+      kept_as(label.source, group.first, true, verdicts),
+      kept_as(label.source, group.second, false, verdicts),
+    )
+}
+
+spec fn all_kept_as(source: Category, group: Group, verdicts: Verdicts) -> [Label] {
+  kept_as(source, group.first, true, verdicts) + kept_as(source, group.second, false, verdicts)
+}
+
+spec fn takes_edges_from(patch: Patch, labels: [Label]) -> Bool {
+  labels.any(label => label.patch.time.low == patch.time.low)
+    and labels.any(label => label.patch.time.high == patch.time.high)
+    and labels.any(label => label.patch.pitch.low == patch.pitch.low)
+    and labels.any(label => label.patch.pitch.high == patch.pitch.high)
+}
+
 // Returns a group's final labels, in order of start, end, low, high and the tree.
 pub fn final_labels(finding: Finding, verdicts: Verdicts) -> List<FinalLabel> {
+  claim if not is_doubt(finding, verdicts) {
+    finding.agreed is some(agreed)
+      and result == [FinalLabel { patch: agreed.patch, source: agreed.source, basis: :agreed }]
+  }
+
+  // A doubt gives nothing until it's settled, and then just what its kept labels make.
+  claim if is_doubt(finding, verdicts) {
+    every label: FinalLabel {
+      result.has(label)
+        == (is_settled(finding.group, verdicts) and is_given_by(label, finding.group, verdicts))
+    }
+  }
+
+  // No sound that a verdict kept is lost, and none turns up under a name that it wasn't kept by.
+  claim if is_settled(finding.group, verdicts) {
+    every source: Category {
+      result.any(label => label.source == source)
+        == not all_kept_as(source, finding.group, verdicts).is_empty()
+    }
+  }
+
+  // A rejected label never stretches or trims a final one: each edge is a kept label's.
+  claim every label in result {
+    if is_doubt(finding, verdicts) {
+      takes_edges_from(label.patch, all_kept_as(label.source, finding.group, verdicts))
+    }
+  }
+
   match standing(finding, verdicts) {
     :no_doubt => {
       agreed = finding.agreed else panic("a lone sound is a doubt, and so are unrelated names")
@@ -25,13 +105,49 @@ pub fn final_labels(finding: Finding, verdicts: Verdicts) -> List<FinalLabel> {
     :open => []
     :settled => {
       group = finding.group
-      combine(kept(group.first, true, verdicts), kept(group.second, false, verdicts))
+      (first, second) = (kept(group.first, true, verdicts), kept(group.second, false, verdicts))
+      prove every label: FinalLabel {
+        is_combined_from(label, first, second) == is_given_by(label, group, verdicts)
+      } by {
+        only_patches_matter(
+          label.patch,
+          with_name(first, label.source),
+          with_name(second, label.source),
+          kept_as(label.source, group.first, true, verdicts),
+          kept_as(label.source, group.second, false, verdicts),
+        )
+      }
+
+      prove every source: Category {
+        (first + second).any(label => label.source == source)
+          == not all_kept_as(source, group, verdicts).is_empty()
+      } by {
+        names_are_kept(source, first, second, group, verdicts)
+      }
+
+      prove every label: FinalLabel {
+        if is_given_by(label, group, verdicts) {
+          takes_edges_from(label.patch, all_kept_as(label.source, group, verdicts))
+        }
+      } by {
+        edges_are_kept(
+          label.patch,
+          kept_as(label.source, group.first, true, verdicts),
+          kept_as(label.source, group.second, false, verdicts),
+        )
+      }
+
+      combine(first, second)
     }
   }
 }
 
 // One listener's labels that were kept, under the names that they were kept by.
 fn kept(labels: [Label], is_first: Bool, verdicts: Verdicts) -> List<Label> {
+  claim every source: Category {
+    have_same_patches(with_name(result, source), kept_as(source, labels, is_first, verdicts))
+  }
+
   labels.filter_map(label => {
     if verdicts.on(label, is_first) is some(:kept(source)) {
       Label { ..label, source }
@@ -42,10 +158,28 @@ fn kept(labels: [Label], is_first: Bool, verdicts: Verdicts) -> List<Label> {
 }
 
 fn combine(first: [Label], second: [Label]) -> List<FinalLabel> {
+  claim every label: FinalLabel { result.has(label) == is_combined_from(label, first, second) }
+  claim every source: Category {
+    result.any(label => label.source == source)
+      == (first + second).any(label => label.source == source)
+  }
+
+  sources = Set.of((first + second).map(label => label.source)).keys()
   var found = List<FinalLabel>()
-  for source in Set.of((first + second).map(label => label.source)).keys() {
+  for at, source in sources {
+    invariant every label: FinalLabel {
+      found.has(label)
+        == (sources[..at].has(label.source) and is_combined_from(label, first, second))
+    }
+
+    invariant every done in sources[..at] { found.any(label => label.source == done) }
+
     patches = count_once(named(first, source), named(second, source))
     found.extend(patches.map(patch => FinalLabel { patch, source, basis: :verdict }))
+  }
+
+  prove every label: FinalLabel {
+    if is_combined_from(label, first, second) { sources.has(label.source) }
   }
 
   found.sorted_by(label => (label.patch, label.source))
@@ -58,6 +192,9 @@ fn named(labels: [Label], source: Category) -> List<Label> {
 // Each listener's labels of one name are about the same sound if, taken together, they overlap
 // solidly. Otherwise each label is a sound of its own.
 fn count_once(first: [Label], second: [Label]) -> List<Patch> {
+  claim every patch: Patch { result.has(patch) == is_made_from(patch, first, second) }
+  claim result.size == if are_one_sound(first, second) { 1 } else { first.size + second.size }
+
   if hull(first) is some(a) and hull(second) is some(b) and links.is_solid(a, b) {
     return [a.shared(b) else panic("a solid overlap is an overlap")]
   }
