@@ -659,6 +659,33 @@ test "kept labels of one name give one final label if they overlap solidly" with
   })
 }
 
+const example_sheet: Str = embed "../example/heard.csv"
+
+test "the round in README.md, from the sheet to final labels" with scenarios {
+  expected = """
+    start,end,low,high,source,group,basis
+    2.1,6,3600,8800,wren,1,agreed
+    12,14.2,2000,6000,song thrush,2,agreed
+    21.1,24,1500,7000,thrush,3,agreed
+    35.9,38,2000,8000,robin,4,agreed
+    47.1,51,2000,6500,blackcap,5,verdict
+    48,52.5,300,800,wood pigeon,6,verdict
+    75.2,79.1,1800,6000,garden warbler,7,verdict
+    """
+  command = "sounds.txt ann.csv ben.csv --verdicts heard.csv"
+  with_example(() => {
+    write_file("heard.csv", run_command("sounds.txt ann.csv ben.csv --csv doubts").stdout)
+    expect run_command(command).stdout
+      == example_report.replace("hear again", "hear again (doubts settled: 0 of 4)")
+
+    write_file("heard.csv", example_sheet)
+    expect run_command(command).stdout.contains("hear again (doubts settled: 3 of 4)\n")
+    expect run_command("{command} --csv doubts") == CommandResult { stdout: example_sheet }
+    expect run_command("{command} --csv final")
+      == CommandResult { stdout: "{expected}\n", stderr: "open doubts: 1\n" }
+  })
+}
+
 test "a mistake in a sheet is reported with its line, and nothing is printed" with scenarios {
   command = "sounds.txt ann.csv ben.csv --verdicts heard.csv"
   with_doubts(() => {
