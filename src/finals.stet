@@ -82,7 +82,7 @@ pub fn final_labels(finding: Finding, verdicts: Verdicts) -> List<FinalLabel> {
     }
   }
 
-  // No sound that a verdict kept is lost, and none turns up under a name that it wasn't kept by.
+  // Every name that a verdict kept gets a final label, and no other name does.
   claim if is_settled(finding.group, verdicts) {
     every source: Category {
       result.any(label => label.source == source)
