@@ -1,11 +1,10 @@
 # Notes
 
 ## Open questions
-- Should final labels that say the very same thing be printed once? "One sound mustn't count twice",
-  but "each kept label stands" unless the two listeners' kept labels, taken together, overlap
-  solidly. So a sound still comes out twice if one listener marked it twice and the other's label is
-  rejected, or if it's the only song that two runs of kept songs share. For now each label stands,
-  and a `no` on one of them settles it, unless they're one listener's identical rows.
+- Should `--accept` take a group that differs in pitch? By its ticket, any group whose agreed label
+  has an accepted name "is no longer worth hearing again". But the ticket doesn't mention pitch or
+  rule 7, and such a group may well be two birds, which a survey would count as one. For now rule 7
+  holds, so the group stays a doubt until it's settled, even if it's a confusion too.
 
 ## What must always hold
 1. An agreed label never names a sound more specifically than both of us did, and never sticks out
@@ -25,6 +24,9 @@
    that verdicts kept in one settled group. A rejected label never shapes one.
 9. Every doubt is either settled or in a stretch to hear again.
 10. With listeners named after their files, exchanging the files changes no final label.
+11. `--accept` changes nothing in `agreed`, `groups` or `confusions`.
+12. A group in which any label has a verdict gives the same rows in the sheet and the same final
+    labels, with or without `--accept`.
 
 ## Other rules
 
@@ -41,6 +43,8 @@
 - A label has to end after it starts, have `high` above `low`, and name a source in the tree.
 - The first mistake stops the command, which names its file and line. A file that isn't UTF-8 counts
   as unreadable, so only the file is named.
+- The names for `--accept` are checked once the tree is read, before the other files. Only the first
+  that isn't in the tree is reported.
 - Listeners are named after their files, or "first" and "second" if the names would be the same.
 
 ### Grouping
@@ -92,7 +96,7 @@
   `--top` may then cut a different one.
 - A sound is worth hearing again if it's missed, kept apart or confused, or differs in pitch. So is
   one whose timing differs, if the time that the listeners share, less any long gaps, is under half
-  of the group's whole length.
+  of the group's whole length. `--accept` lets off a confusion or timing, and none of the others.
 - A stretch has a second's margin on each side, which may run past the end of the recording. Doubts
   whose margins overlap are gathered, up to 30 seconds, but one long sound is never cut.
 - Stretches with the most doubts come first, and then the longest.
@@ -113,5 +117,7 @@
   It's in a stretch, as `check of wren`, and its agreed label isn't final.
 - Kept labels only become one under the very same name. A kept "thrush" and a kept "blackbird" on
   one song are two final labels.
+- Kept labels that don't become one each stand, even where two final rows then say the same. To
+  count that sound once, reject one label, or delete a row that was written twice.
 - Only `--csv final` says `open doubts: 1200`, as a plain number. The report's heading has commas,
   like its other counts.
