@@ -76,6 +76,16 @@ pub spec fn Tree.is_kind_of(self, category: Category, broad: Category) -> Bool {
   @is_kind_of(parent, broad)
 }
 
+// Returns these categories, and every kind of them.
+pub fn Tree.kinds_of(self, categories: [Category]) -> Set<Category> {
+  var kinds = Set.of(categories)
+  for at, node in @nodes {
+    if node.parent is some(parent) and kinds.has(parent) { _ = kinds.add(at) }
+  }
+
+  kinds
+}
+
 // Returns the most specific category that both are a kind of, if there is one.
 pub fn Tree.common(self, a: Category, b: Category) -> Category? {
   claim every broad: Category {

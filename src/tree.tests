@@ -19,6 +19,23 @@ test "names are compatible if one is a kind of the other" {
   expect not park().are_compatible(category("blackbird"), category(each("song thrush", "traffic")))
 }
 
+fn kind_names(names: [Str]) -> Text {
+  park()
+    .kinds_of(names.map(category))
+    .keys()
+    .sorted()
+    .map(kind => Text(park().name(kind)))
+    .join(", ")
+}
+
+test kind_names {
+  []                                => ""
+  ["blackbird"]                     => "blackbird"
+  ["bird"]                          => "bird, thrush, blackbird, song thrush, wren, pigeon"
+  ["traffic", "thrush"]             => "thrush, blackbird, song thrush, traffic"
+  ["thrush", "blackbird", "thrush"] => "thrush, blackbird, song thrush"
+}
+
 test "a name is found whatever its case, and shown as the tree spells it" {
   tree = parse("\u{feff}# Birds\r\nVogel\r\n\r\n\tMönchsgrasmücke \r\n")
   expect tree.find(" MÖNCHSGRASMÜCKE") == 1 and tree.name(1) == "Mönchsgrasmücke"
