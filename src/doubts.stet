@@ -2,13 +2,23 @@
 import ./findings { Finding }
 import ./gaps { unmarked_time }
 import ./groups { Group }
+import ./tree { Category }
 import ./verdicts { Verdicts }
+
+pub spec fn has_accepted_name(finding: Finding, accepted: Set<Category>) -> Bool {
+  finding.agreed is some(agreed) and accepted.has(agreed.source)
+}
 
 // Whether only listening again can settle it. A vaguer name or a different grouping is a matter of
 // habit, and so is timing, unless the listeners share less than half of the group's whole length.
-pub fn is_worth_hearing(finding: Finding) -> Bool {
+// `accepted` has every name that's good enough for an agreed label.
+pub fn is_worth_hearing(finding: Finding, accepted: Set<Category>) -> Bool {
   (first, second) = finding.group.extents() else return true
-  if finding.differences.has(:confusion) or finding.differences.has(:pitch) { return true }
+
+  // It may well be two birds, however good the name is.
+  if finding.differences.has(:pitch) { return true }
+  if finding.agreed is some(agreed) and accepted.has(agreed.source) { return false }
+  if finding.differences.has(:confusion) { return true }
 
   // Each listener's gaps lie within the other's label in the pair that started the group. So they
   // are all in the shared time, and no moment is taken off twice.
@@ -24,8 +34,8 @@ pub table Standing {
   settled
 }
 
-pub spec fn is_doubt(finding: Finding, verdicts: Verdicts) -> Bool {
-  is_worth_hearing(finding)
+pub spec fn is_doubt(finding: Finding, verdicts: Verdicts, accepted: Set<Category>) -> Bool {
+  is_worth_hearing(finding, accepted)
     or finding.group.first.any(label => verdicts.on(label, true) is not none)
     or finding.group.second.any(label => verdicts.on(label, false) is not none)
 }
@@ -37,16 +47,16 @@ pub spec fn is_settled(group: Group, verdicts: Verdicts) -> Bool {
 
 // A verdict on any of its labels makes a doubt of a group, even if the listeners agreed. A verdict
 // on every one settles it.
-pub fn standing(finding: Finding, verdicts: Verdicts) -> Standing {
+pub fn standing(finding: Finding, verdicts: Verdicts, accepted: Set<Category>) -> Standing {
   claim (result is :settled) == is_settled(finding.group, verdicts)
-  claim (result is not :no_doubt) == is_doubt(finding, verdicts)
+  claim (result is not :no_doubt) == is_doubt(finding, verdicts, accepted)
 
   group = finding.group
   decided = group.first.count(label => verdicts.on(label, true) is not none)
     + group.second.count(label => verdicts.on(label, false) is not none)
   if decided == group.first.size + group.second.size {
     :settled
-  } else if decided > 0 or is_worth_hearing(finding) {
+  } else if decided > 0 or is_worth_hearing(finding, accepted) {
     :open
   } else {
     :no_doubt

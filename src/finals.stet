@@ -68,14 +68,18 @@ spec fn takes_edges_from(patch: Patch, labels: [Label]) -> Bool {
 }
 
 // Returns a group's final labels, in order of start, end, low, high and the tree.
-pub fn final_labels(finding: Finding, verdicts: Verdicts) -> List<FinalLabel> {
-  claim if not is_doubt(finding, verdicts) {
+pub fn final_labels(
+  finding: Finding,
+  verdicts: Verdicts,
+  accepted: Set<Category>,
+) -> List<FinalLabel> {
+  claim if not is_doubt(finding, verdicts, accepted) {
     finding.agreed is some(agreed)
       and result == [FinalLabel { patch: agreed.patch, source: agreed.source, basis: :agreed }]
   }
 
   // A doubt gives nothing until it's settled, and then just what its kept labels make.
-  claim if is_doubt(finding, verdicts) {
+  claim if is_doubt(finding, verdicts, accepted) {
     every label: FinalLabel {
       result.has(label)
         == (is_settled(finding.group, verdicts) and is_given_by(label, finding.group, verdicts))
@@ -92,12 +96,12 @@ pub fn final_labels(finding: Finding, verdicts: Verdicts) -> List<FinalLabel> {
 
   // A rejected label never stretches or trims a final one: each edge is a kept label's.
   claim every label in result {
-    if is_doubt(finding, verdicts) {
+    if is_doubt(finding, verdicts, accepted) {
       takes_edges_from(label.patch, all_kept_as(label.source, finding.group, verdicts))
     }
   }
 
-  match standing(finding, verdicts) {
+  match standing(finding, verdicts, accepted) {
     :no_doubt => {
       agreed = finding.agreed else panic("a lone sound is a doubt, and so are unrelated names")
       [FinalLabel { patch: agreed.patch, source: agreed.source, basis: :agreed }]

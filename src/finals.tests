@@ -37,8 +37,8 @@ test "a group that isn't a doubt has an agreed label, which is final" (
   for _ in 0..10 {
     (ann, ben) = (drawn_labels(edit rng, is_scattered), drawn_labels(edit rng, is_scattered))
     for finding in findings.reconcile(ann, ben, park(), 0.25) {
-      made = final_labels(finding, Verdicts.new()).map(one => (one.patch, one.source))
-      if doubts.is_worth_hearing(finding) {
+      made = final_labels(finding, Verdicts.new(), Set()).map(one => (one.patch, one.source))
+      if doubts.is_worth_hearing(finding, Set()) {
         expect made.is_empty()
       } else {
         agreed = try finding.agreed

@@ -10,7 +10,7 @@ import ./labels { Label }
 import ./report
 import ./spans { Measure }
 import ./tables { Table }
-import ./tree { Tree }
+import ./tree { Category, Tree }
 import ./verdicts { Listener, Verdicts }
 import ./wording { Review }
 
@@ -24,6 +24,7 @@ data Options {
   top: Count = 10,              // how many confusions and stretches the report lists
   tolerance: Duration = 250ms,  // how far apart starts or ends can be and still agree
   verdicts: cli.File?,          // the sheet from --csv doubts, with verdicts filled in
+  accept: List<Text>,           // a category that's good enough as an agreed name
 }
 
 type Count = Int where it >= 1, "has to be at least 1"
@@ -35,11 +36,15 @@ Options is cli.Cli {
   csv as "--csv TABLE",
   top as "--top N",
   tolerance as "--tolerance TIME",
-  verdicts as "--verdicts FILE"
+  verdicts as "--verdicts FILE",
+  accept as "--accept NAME"
 }
 
 // A mistake in one of the files.
 data BadInput { file: Text, line: Int, message: Text }
+
+// A name from --accept that isn't in the tree.
+data UnknownName { name: Text }
 
 fn read_tree(file: cli.File) -> Tree {
   text = io.read_text(file.path())
@@ -67,8 +72,13 @@ fn read_verdicts(file: cli.File, first: Listener, second: Listener, categories: 
   }
 }
 
+fn find_accepted(names: [Text], categories: Tree) -> Set<Category> {
+  categories.kinds_of(names.map(name => categories.find(name) else fail UnknownName { name }))
+}
+
 fn read_review(options: Options) -> Review {
   categories = read_tree(options.tree)
+  accepted = find_accepted(options.accept, categories)
   first = read_labels(options.first, categories)
   second = read_labels(options.second, categories)
   (first_name, second_name) = listener_names(options.first.text(), options.second.text())
@@ -88,6 +98,7 @@ fn read_review(options: Options) -> Review {
     findings: found,
     verdicts: heard,
     has_sheet: options.verdicts is not none,
+    accepted,
     tree: categories,
     first_name,
     second_name,
@@ -116,6 +127,7 @@ fn main() -> u8 {
   review = read_review(options) catch e {
     return match e {
       BadInput(bad) => report_error(1, "{bad.file}:{bad.line}: {bad.message}")
+      UnknownName(bad) => report_error(2, "--accept: \"{bad.name}\" isn't in the tree")
       io.Error(reason) => report_error(2, "{reason}")
     }
   }

@@ -71,7 +71,7 @@ fn confusions(review: Review, top: Int) -> Text {
 }
 
 fn to_hear_again(review: Review, top: Int) -> Text {
-  all = stretches.to_hear_again(review.findings, review.verdicts)
+  all = stretches.to_hear_again(review.findings, review.verdicts, review.accepted)
   var rows = List<Row>()
   for stretch in all.first_items(top) {
     for at, reason in review.reasons(stretch) {

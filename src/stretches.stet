@@ -1,9 +1,9 @@
 // Picks the stretches of the recording that are worth hearing again.
-import ./doubts { is_doubt, is_settled, standing }
+import ./doubts { has_accepted_name, is_doubt, is_settled, standing }
 import ./findings { Finding }
 import ./labels { Label }
 import ./spans { Measure, Span }
-import ./tree { Tree }
+import ./tree { Category, Tree }
 import ./verdicts { Verdicts }
 
 // Seconds to play before and after a sound, so that it can be picked out.
@@ -22,17 +22,21 @@ pub spec fn Stretch.plays(self, doubt: Finding) -> Bool {
 
 // Returns stretches that hold every open doubt, those with the most doubts first. The findings have
 // to be in order of time.
-pub fn to_hear_again(findings: [Finding], verdicts: Verdicts) -> List<Stretch> {
+pub fn to_hear_again(
+  findings: [Finding],
+  verdicts: Verdicts,
+  accepted: Set<Category>,
+) -> List<Stretch> {
   // Every doubt is either settled or in a stretch, and a stretch lists only open doubts.
   claim every finding in findings {
-    if is_doubt(finding, verdicts) {
+    if is_doubt(finding, verdicts, accepted) {
       is_settled(finding.group, verdicts) or result.any(stretch => stretch.plays(finding))
     }
   }
 
   claim every stretch in result {
     every doubt in stretch.doubts {
-      is_doubt(doubt, verdicts) and not is_settled(doubt.group, verdicts)
+      is_doubt(doubt, verdicts, accepted) and not is_settled(doubt.group, verdicts)
     }
   }
 
@@ -44,9 +48,11 @@ pub fn to_hear_again(findings: [Finding], verdicts: Verdicts) -> List<Stretch> {
     }
   }
 
-  // So is one that they gave conflicting names, or marked at different pitches.
+  // So is one that they marked at different pitches, or gave conflicting names that don't agree on
+  // an accepted one.
   claim every finding in findings {
-    if finding.differences.has(:confusion) or finding.differences.has(:pitch) {
+    if finding.differences.has(:pitch)
+        or (finding.differences.has(:confusion) and not has_accepted_name(finding, accepted)) {
       is_settled(finding.group, verdicts) or result.any(stretch => stretch.plays(finding))
     }
   }
@@ -54,10 +60,10 @@ pub fn to_hear_again(findings: [Finding], verdicts: Verdicts) -> List<Stretch> {
   var found = List<Stretch>()
   for at, finding in findings {
     invariant every done in findings[..at] {
-      if standing(done, verdicts) is :open { found.any(stretch => stretch.plays(done)) }
+      if standing(done, verdicts, accepted) is :open { found.any(stretch => stretch.plays(done)) }
     }
 
-    if standing(finding, verdicts) is not :open { continue }
+    if standing(finding, verdicts, accepted) is not :open { continue }
 
     time = with_margin(finding.group.extent().time)
     if find_room(found, time) is some(index) {
@@ -78,9 +84,10 @@ pub proof fn slivers_are_heard_again(
   tree: Tree,
   tolerance: Measure,
   verdicts: Verdicts,
+  accepted: Set<Category>,
 ) {
   claim if findings.reconcile(first, second, tree, tolerance) returns found {
-    if to_hear_again(found, verdicts) returns stretches {
+    if to_hear_again(found, verdicts, accepted) returns stretches {
       every finding in found {
         if finding.rests_on_a_sliver() and not is_settled(finding.group, verdicts) {
           stretches.any(stretch => stretch.plays(finding))

@@ -7,7 +7,7 @@ import ./samples {
 }
 
 fn stretches_of(first: [Label], second: [Label]) -> List<Stretch> {
-  to_hear_again(findings.reconcile(first, second, park(), 0.25), Verdicts.new())
+  to_hear_again(findings.reconcile(first, second, park(), 0.25), Verdicts.new(), Set())
 }
 
 // Writes each stretch as its start, its end and how many doubts it has.
@@ -58,7 +58,7 @@ test "every sound that one listener marked alone is in one stretch" (
   ben: List<Mark>,
 ) {
   found = findings.reconcile(labels_of(ann), labels_of(ben), park(), 0.25)
-  stretches = to_hear_again(found, Verdicts.new())
+  stretches = to_hear_again(found, Verdicts.new(), Set())
   for finding in found.filter(one => one.group.labels().size == 1) {
     time = finding.group.labels()[0].patch.time
     holders = stretches.filter(stretch => stretch.doubts.has(finding))
@@ -72,7 +72,7 @@ test "a sound that isn't confused is heard again just if both marked under half 
   var rng = random.new(seed)
   for _ in 0..20 {
     found = findings.reconcile(scattered_labels(edit rng), scattered_labels(edit rng), tree, 0.25)
-    doubts = to_hear_again(found, Verdicts.new()).flat_map(stretch => stretch.doubts)
+    doubts = to_hear_again(found, Verdicts.new(), Set()).flat_map(stretch => stretch.doubts)
     for finding in found.filter(one => not one.differences.has(:confusion)) {
       group = finding.group
       seconds = seconds_in(group.extent().time)
@@ -101,8 +101,8 @@ test "the stretches hold each open doubt once, and nothing else" (seed: u32) {
   (ann, ben) = (morning(edit rng), morning(edit rng))
   heard = verdicts_of(drawn_sheet(edit rng, ann, ben), ("ann", ann), ("ben", ben))
   found = findings.reconcile(ann, ben, park(), 0.25)
-  before = to_hear_again(found, Verdicts.new()).flat_map(stretch => stretch.doubts)
-  after = to_hear_again(found, heard).flat_map(stretch => stretch.doubts)
+  before = to_hear_again(found, Verdicts.new(), Set()).flat_map(stretch => stretch.doubts)
+  after = to_hear_again(found, heard, Set()).flat_map(stretch => stretch.doubts)
   for finding in found {
     given = finding.group.first.map(one => heard.on(one, true))
       + finding.group.second.map(one => heard.on(one, false))

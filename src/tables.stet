@@ -87,7 +87,7 @@ fn confusion_rows(review: Review) -> List<Row> {
 
 fn stretch_rows(review: Review) -> List<Row> {
   var rows: List<Row> = [["start", "end", "doubts", "why"]]
-  for stretch in stretches.to_hear_again(review.findings, review.verdicts) {
+  for stretch in stretches.to_hear_again(review.findings, review.verdicts, review.accepted) {
     rows.push([
       format_measure(stretch.time.low),
       format_measure(stretch.time.high),
@@ -105,7 +105,7 @@ fn doubt_rows(review: Review) -> List<Row> {
     ["group", "listener", "start", "end", "low", "high", "source", "why", "verdict"],
   ]
   for at, finding in review.findings {
-    if doubts.standing(finding, review.verdicts) is :no_doubt { continue }
+    if doubts.standing(finding, review.verdicts, review.accepted) is :no_doubt { continue }
 
     why = review.reason(finding)
     for (listener, labels, is_first) in [
@@ -129,7 +129,7 @@ fn doubt_rows(review: Review) -> List<Row> {
 fn final_rows(review: Review) -> List<Row> {
   var rows: List<Row> = [["start", "end", "low", "high", "source", "group", "basis"]]
   for at, finding in review.findings {
-    for label in finals.final_labels(finding, review.verdicts) {
+    for label in finals.final_labels(finding, review.verdicts, review.accepted) {
       rows.push(
         patch_cells(label.patch) + [review.tree.name(label.source), "{at + 1}", label.basis.name]
       )

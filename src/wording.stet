@@ -3,7 +3,7 @@ import ./doubts { Standing, is_worth_hearing }
 import ./findings { Finding }
 import ./labels { Label }
 import ./stretches { Stretch }
-import ./tree { Tree }
+import ./tree { Category, Tree }
 import ./verdicts { Verdicts }
 
 // The findings and any verdicts on them, with the names that are needed to show them.
@@ -12,13 +12,15 @@ pub data Review {
   verdicts: Verdicts,
   // A sheet was read, even if it had no verdicts yet.
   has_sheet: Bool = false,
+  // The names from --accept, and every kind of them.
+  accepted: Set<Category> = Set(),
   tree: Tree,
   first_name: Text,
   second_name: Text,
 }
 
 pub fn Review.count(self, standing: Standing) -> Int {
-  @findings.count(finding => doubts.standing(finding, @verdicts) == standing)
+  @findings.count(finding => doubts.standing(finding, @verdicts, @accepted) == standing)
 }
 
 pub fn differences_text(finding: Finding) -> Text {
@@ -32,6 +34,7 @@ pub fn Review.reasons(self, stretch: Stretch) -> List<Text> {
   counts.map((reason, count) => if count == 1 { reason } else { "{reason} x{count}" })
 }
 
+// A doubt's reason is the same whatever names are accepted.
 pub fn Review.reason(self, doubt: Finding) -> Text {
   group = doubt.group
   first = "{@sources(group.first)} ({@first_name})"
@@ -46,7 +49,7 @@ pub fn Review.reason(self, doubt: Finding) -> Text {
     "{first} or {second}"
   } else if doubt.differences.has(:pitch) {
     "pitch of {@sources(group.labels())}"
-  } else if is_worth_hearing(doubt) {
+  } else if is_worth_hearing(doubt, Set()) {
     "timing of {@sources(group.labels())}"
   } else {
     "check of {@sources(group.labels())}"
