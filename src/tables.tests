@@ -4,7 +4,7 @@ import ./samples {
   FewMarks, label, labels_of, morning, park, ragged_labels, review_of, drawn_sheet, verdicts_of,
 }
 import ./spans
-import ./tree { Tree }
+import ./tree { Category, Tree }
 import ./verdicts { Listener }
 
 fn expect_agreed_reads_back(review: Review) {
@@ -302,4 +302,71 @@ test "the final table is what a plain model makes of the sheet and the agreed ta
   }
 
   expect printed(:final, review) == expected.sorted_by(row => number(row[5]))
+}
+
+// Each category is accepted one time in four.
+fn drawn_accepted(edit rng: random.Rng) -> Set<Category> {
+  var chosen = List<Category>()
+  for category in 0..samples.outline.lines().size {
+    if rng.below(4) == 0 { chosen.push(category) }
+  }
+
+  park().kinds_of(chosen)
+}
+
+// A morning that has verdicts on only its first few labels, so that many groups have none.
+fn partly_heard(edit rng: random.Rng) -> Review {
+  (ann, ben) = (morning(edit rng), morning(edit rng))
+  sheet = drawn_sheet(edit rng, ann.first_items(rng.below(20)), ben.first_items(rng.below(20)))
+  Review { ..review_of(ann, ben, park()), verdicts: verdicts_of(sheet, ("ann", ann), ("ben", ben)) }
+}
+
+test "accepted names change nothing in the agreed, groups and confusions tables" (seed: u32) {
+  var rng = random.new(seed)
+  review = partly_heard(edit rng)
+  accepting = Review { ..review, accepted: drawn_accepted(edit rng) }
+  for table in [Table.agreed, Table.groups, Table.confusions] {
+    expect to_csv(table, accepting) == to_csv(table, review)
+  }
+}
+
+test "a group with a verdict has the same rows and final labels, whatever is accepted" (seed: u32) {
+  var rng = random.new(seed)
+  review = partly_heard(edit rng)
+  accepting = Review { ..review, accepted: drawn_accepted(edit rng) }
+  heard = printed(:doubts, review).filter(row => not row[8].is_empty()).map(row => row[0])
+  for (table, group_column) in [(Table.doubts, 0), (Table.final, 5)] {
+    expect printed(table, accepting).filter(row => heard.has(row[group_column]))
+      == printed(table, review).filter(row => heard.has(row[group_column]))
+  }
+}
+
+test "just the accepted groups leave the sheet and the stretches, and become final" (seed: u32) {
+  var rng = random.new(seed)
+  review = partly_heard(edit rng)
+  accepting = Review { ..review, accepted: drawn_accepted(edit rng) }
+  sheet = printed(:doubts, review)
+  taken = printed(:agreed, review).filter(row => {
+    rows = sheet.filter(doubt => doubt[0] == row[5])
+    is_unheard = not rows.is_empty() and rows.all(doubt => doubt[8].is_empty())
+    is_unheard and accepting.accepted.has(samples.category(row[4])) and not row[6].contains("pitch")
+  })
+
+  left = sheet.filter(doubt => not taken.any(row => row[5] == doubt[0]))
+  expect printed(:doubts, accepting) == left
+
+  open = Set.of(left.filter(doubt => doubt[8].is_empty()).map(doubt => doubt[0]))
+  expect accepting.count(:open) == open.size
+  expect printed(:stretches, accepting).sum(row => number(row[2])) == F64(open.size)
+
+  expected = printed(:final, review) + taken.map(row => row[..6] + ["agreed"])
+  expect printed(:final, accepting) == expected.sorted_by(row => number(row[5]))
+}
+
+test "exchanging the files changes no final label when names are accepted" (seed: u32) {
+  var rng = random.new(seed)
+  (ann, ben) = (morning(edit rng), morning(edit rng))
+  accepted = drawn_accepted(edit rng)
+  expect to_csv(:final, Review { ..review_of(ben, ann, park()), accepted })
+    == to_csv(:final, Review { ..review_of(ann, ben, park()), accepted })
 }
