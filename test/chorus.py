@@ -4,6 +4,7 @@
 Three birds sing over each other: first each in its own pitch range, and then all in the same one.
 The program has to find exactly the planted groups, names and differences, whichever file comes
 first. With a verdict on every label, it has to give back each song that wasn't rejected, once.
+With --accept, the confusions that agree on an accepted name have to be final, and no others.
 """
 import collections
 import csv
@@ -123,6 +124,23 @@ def check_verdicts(sounds):
     assert run("final", "ben", "ann", "--verdicts", "heard") == final
 
 
+def check_accepted(groups):
+    """Accepts two of the three families, and then every bird."""
+    for names in [["family 0", "family 2"], ["bird"]]:
+        options = [word for name in names for word in ["--accept", name]]
+        good = [
+            group.agreed
+            for group in groups
+            if group.agreed
+            and ("confusion" not in group.kind or group.agreed in names or "bird" in names)
+        ]
+        final = run("final", "ann", "ben", *options)
+        assert sorted(row["source"] for row in final) == sorted(good)
+
+        stretches = run("stretches", "ann", "ben", *options)
+        assert sum(int(row["doubts"]) for row in stretches) == len(groups) - len(good)
+
+
 for shares_pitch in [False, True]:
     sounds = plant(shares_pitch)
     groups = join_missed_to_confusions(sounds) if shares_pitch else sounds
@@ -138,6 +156,8 @@ for shares_pitch in [False, True]:
     stretches = run("stretches", "ann", "ben")
     assert sum(int(row["doubts"]) for row in stretches) == counts["missed"] + counts["confusion"]
     assert all(float(row["end"]) - float(row["start"]) <= 30 for row in stretches)
+
+    check_accepted(groups)
 
     # In separate pitch ranges, each group is one song.
     if not shares_pitch:
