@@ -35,9 +35,12 @@ pub table Standing {
 }
 
 pub spec fn is_doubt(finding: Finding, verdicts: Verdicts, accepted: Set<Category>) -> Bool {
-  is_worth_hearing(finding, accepted)
-    or finding.group.first.any(label => verdicts.on(label, true) is not none)
-    or finding.group.second.any(label => verdicts.on(label, false) is not none)
+  is_worth_hearing(finding, accepted) or has_verdict(finding.group, verdicts)
+}
+
+pub spec fn has_verdict(group: Group, verdicts: Verdicts) -> Bool {
+  group.first.any(label => verdicts.on(label, true) is not none)
+    or group.second.any(label => verdicts.on(label, false) is not none)
 }
 
 pub spec fn is_settled(group: Group, verdicts: Verdicts) -> Bool {
@@ -61,4 +64,25 @@ pub fn standing(finding: Finding, verdicts: Verdicts, accepted: Set<Category>) -
   } else {
     :no_doubt
   }
+}
+
+spec fn is_good_enough(finding: Finding, accepted: Set<Category>) -> Bool {
+  has_accepted_name(finding, accepted)
+    and not finding.group.is_one_sided()
+    and not finding.differences.has(:pitch)
+}
+
+// A group that's good enough isn't a doubt unless it has a verdict. Any other stands as it would if
+// no name were accepted.
+pub proof fn accepting_only_lets_off_good_names(
+  finding: Finding,
+  verdicts: Verdicts,
+  accepted: Set<Category>,
+) {
+  claim standing(finding, verdicts, accepted)
+    == if is_good_enough(finding, accepted) and not has_verdict(finding.group, verdicts) {
+      :no_doubt
+    } else {
+      standing(finding, verdicts, Set())
+    }
 }

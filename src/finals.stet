@@ -1,7 +1,7 @@
 // The finished labels: those that the listeners agreed on, and those that their verdicts kept.
 part proofs/finals
 
-import ./doubts { is_doubt, is_settled, standing }
+import ./doubts { has_verdict, is_doubt, is_settled, standing }
 import ./findings { Finding }
 import ./groups { Group, hull, reaches }
 import ./labels { Label }
@@ -144,6 +144,17 @@ pub fn final_labels(
       combine(first, second)
     }
   }
+}
+
+// A group that has a verdict gives the same final labels, whatever names are accepted.
+pub proof fn verdicts_outrank_accepting(
+  finding: Finding,
+  verdicts: Verdicts,
+  accepted: Set<Category>,
+) {
+  require has_verdict(finding.group, verdicts)
+
+  claim final_labels(finding, verdicts, accepted) == final_labels(finding, verdicts, Set())
 }
 
 // One listener's labels that were kept, under the names that they were kept by.

@@ -5,6 +5,7 @@ import ./finals
 import ./findings
 import ./spans { Patch, format_measure }
 import ./stretches
+import ./tree { Category }
 import ./wording { Review, differences_text }
 
 pub table Table {
@@ -29,6 +30,13 @@ pub fn to_csv(table: Table, review: Review) -> Text {
   var writer = csv.Writer.for_people(',', line_ending: :lf)
   for row in rows { writer.write_row(row) }
   writer.take_text()
+}
+
+// These three tables are the same, whatever names are accepted.
+pub proof fn accepting_changes_no_finding(review: Review, accepted: Set<Category>, table: Table) {
+  require table is :agreed | :groups | :confusions
+
+  claim to_csv(table, Review { ..review, accepted }) == to_csv(table, review)
 }
 
 type Row = List<Text>

@@ -78,8 +78,21 @@ pub spec fn Tree.is_kind_of(self, category: Category, broad: Category) -> Bool {
 
 // Returns these categories, and every kind of them.
 pub fn Tree.kinds_of(self, categories: [Category]) -> Set<Category> {
+  claim every category: Category {
+    result.has(category) == categories.any(broad => @is_kind_of(category, broad))
+  }
+
   var kinds = Set.of(categories)
   for at, node in @nodes {
+    invariant every category: Category {
+      kinds.has(category)
+        == if category < at {
+          categories.any(broad => @is_kind_of(category, broad))
+        } else {
+          categories.has(category)
+        }
+    }
+
     if node.parent is some(parent) and kinds.has(parent) { _ = kinds.add(at) }
   }
 
