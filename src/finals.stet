@@ -125,8 +125,6 @@ pub fn final_labels(
       prove every source: Category {
         (first + second).any(label => label.source == source)
           == not all_kept_as(source, group, verdicts).is_empty()
-      } by {
-        names_are_kept(source, first, second, group, verdicts)
       }
 
       prove every label: FinalLabel {

@@ -26,19 +26,3 @@ proof fn only_patches_matter(patch: Patch, a: [Label], b: [Label], c: [Label], d
 proof fn edges_are_kept(patch: Patch, first: [Label], second: [Label]) {
   claim if is_made_from(patch, first, second) { takes_edges_from(patch, first + second) }
 }
-
-proof fn names_are_kept(
-  source: Category,
-  first: [Label],
-  second: [Label],
-  group: Group,
-  verdicts: Verdicts,
-) {
-  require have_same_patches(with_name(first, source), kept_as(source, group.first, true, verdicts))
-  require have_same_patches(
-    with_name(second, source),
-    kept_as(source, group.second, false, verdicts),
-  )
-  claim (first + second).any(label => label.source == source)
-    == not all_kept_as(source, group, verdicts).is_empty()
-}
