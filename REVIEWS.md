@@ -42,3 +42,54 @@ Each of these follows the written rules, but could hurt, and none gives a warnin
 README.md's times are the best case for very large groups. 100,000 chirps in one bout took 3 s when
 evenly spaced, and 15 s when they varied in length and pitch and overlapped. Six day-long bouts over
 124,000 such chirps took 4 s, where it promises under a second unless most are in one group.
+
+## 2027-01-07, a second look, at ba93f07
+
+**No bug found.** This review looked where the first didn't: at pairing, confusions, stretches, the
+report, the tree and the options.
+
+### What was tried
+All of it ran through the built program.
+- 20,000 random pairs of files, with ties, long gaps and near copies, against a separate model that
+  starts from the labels. It gave the same groups, differences, agreed labels, confusions, stretch
+  times, order of rows and counts in the report. The model was written after reading the code, so it
+  could share a misreading of the rules.
+- A simulated four-hour dawn of 2,093 known songs, with missed bouts and mixed habits. No confusion
+  or miss was invented. When a tenth of the bouts had vague names, 6 of 821 groups merged two species
+  into a final label, four of them as in case 2 below.
+- Stray indents, control characters in names, line numbers after blank rows and cells of two lines,
+  odd tolerances, repeated options, and files in the wrong order.
+- Up to 125,000 labels, with a tree of 11,000 species, 20 day-long noises each, a day-long bout for
+  each of 60 species, hourly "bird" over two pitch ranges, or no labels from one listener. Each took
+  under 1 s and 210 MB. One group of 50,000 songs of 150 species took 2 s, and its sheet was 140 MB,
+  since every row's `why` lists all of the names.
+
+### For the owner to decide
+These could hurt, and none gives a warning. The first review's seven cases are still open. Labels
+are at 2000–6000 Hz, and times are in seconds.
+
+1. **One stray space in the tree makes a wren a kind of robin.** Under `bird`, indent `robin` by two
+   spaces, `wren` by three and `thrush` by two. Ann's wren and Ben's robin, both at 0–4, then give a
+   final "robin", and aren't heard again. One space too few is refused. This is the nearest to a bug:
+   NOTES.md calls "an uneven indent" a mistake, but README.md sets no width for a step. Should
+   categories at the same depth have to share an indent, or every step be the same?
+2. **A species that both named is lost to a second bird that only one heard.** Both have a wren at
+   0–4, and Ann also has "bird" at 0–8. The only final label is bird 0–4, and nothing is missed or
+   heard again. The rule on namesakes only holds off a label that's over three times as long. Should
+   a group be a doubt if its agreed name is vaguer than one that both listeners wrote in it?
+3. **Time that both marked can drop out of the final labels.** Ann cuts two minutes of wren into 0–60
+   and 60–120. Ben cuts them into 0–30, 30–90 and 90–120. The agreed and final labels are 0–60 and
+   90–120, with no doubt, so 60–90 is lost though both marked all of it. Should that be heard again?
+4. **A second `--verdicts` replaces the first.** With the files in example/, put `no` on both wrens in
+   one sheet, and give example/heard.csv after it. The rejected wren is final, as `agreed`. Two
+   listeners who each fill in a sheet could well try this, since `--accept` can be repeated. Should
+   it be refused, or both sheets be read?
+5. **A sound that's renamed can count twice, across two groups.** Ann's robin bout at 0–30 and Ben's
+   blackbird at 10–12 are two missed sounds. With `yes` on the first and `robin` on the second, the
+   final labels have both robins, one inside the other. Kept labels only become one within a group.
+6. **Two songs can be confused with traffic.** Ben's wrens at 10–12 and 41–43 make a confusion with
+   Ann's traffic at 0–90, though they last for 4 s of it. Their gap of 29 s counts as covered. They're
+   heard again, but no verdict takes the pair out of the confusions table.
+7. **A far narrower pitch range is "marked alike".** Wrens at 0–4, one at 300–9000 Hz and the other at
+   5000–5050 Hz, have no difference, and give a final wren that's 50 Hz wide. Only the narrower range
+   has to be half shared, so a slip in drawing or typing one box goes straight through.
