@@ -898,6 +898,77 @@ test "an accepted name doesn't take a lone sound, or one that differs in pitch" 
   })
 }
 
+// Four groups with several names. Only in the first two did both listeners write the same one.
+fn with_hidden_birds(scene: fn()) {
+  ann_rows = [
+    "0,4,2000,6000,wren", "0,8,2000,6000,bird", "100,140,2000,6000,bird", "110,112,2000,6000,wren",
+    "200,204,2000,6000,blackbird", "300,320,2000,6000,thrush",
+  ]
+  ben_rows = [
+    "0,4,2000,6000,wren",
+    "100,140,2000,6000,bird",
+    "130,132,2000,6000,robin",
+    "200,204,2000,6000,thrush",
+    "300,308,2000,6000,blackbird",
+    "312,320,2000,6000,song thrush",
+  ]
+  with_labels(ann_rows, ben_rows, scene)
+}
+
+test "a name that both listeners wrote is heard again if its group has another" with scenarios {
+  expected = """
+    group,listener,start,end,low,high,source,why,verdict
+    1,ann,0,4,2000,6000,wren,names of bird/wren,
+    1,ann,0,8,2000,6000,bird,names of bird/wren,
+    1,ben,0,4,2000,6000,wren,names of bird/wren,
+    2,ann,100,140,2000,6000,bird,names of bird/robin/wren,
+    2,ann,110,112,2000,6000,wren,names of bird/robin/wren,
+    2,ben,100,140,2000,6000,bird,names of bird/robin/wren,
+    2,ben,130,132,2000,6000,robin,names of bird/robin/wren,
+    """
+  with_hidden_birds(() => {
+    expect run_command("sounds.txt ann.csv ben.csv --csv doubts") == printed(expected)
+  })
+}
+
+test "a group that may hide a second bird isn't final until it's settled" with scenarios {
+  sheet = """
+    listener,start,end,low,high,source,verdict
+    ann,0,4,2000,6000,wren,yes
+    ann,0,8,2000,6000,bird,robin
+    ben,0,4,2000,6000,wren,yes
+    """
+  expected = """
+    start,end,low,high,source,group,basis
+    0,4,2000,6000,wren,1,verdict
+    0,8,2000,6000,robin,1,verdict
+    200,204,2000,6000,thrush,3,agreed
+    300,320,2000,6000,thrush,4,agreed
+    """
+  with_hidden_birds(() => {
+    write_file("heard.csv", sheet)
+    expect run_command("sounds.txt ann.csv ben.csv --verdicts heard.csv --csv final")
+      == CommandResult { stdout: "{expected}\n", stderr: "open doubts: 1\n" }
+  })
+}
+
+test "timing is the reason before names, and only the agreed name can be accepted" with scenarios {
+  ann_rows = [
+    "10,14,2000,6000,wren", "10,18,2000,6000,bird", "100,104,2000,6000,wren",
+    "100,110,2000,6000,bird", "200,204,2000,6000,blackbird", "201,203,2000,6000,thrush",
+  ]
+  ben_rows = ["10,14,2000,6000,wren", "100,104,2000,6000,wren", "200,204,2000,6000,blackbird"]
+  options = "--accept thrush --accept wren --csv stretches"
+  expected = """
+    start,end,doubts,why
+    99,111,1,timing of bird/wren
+    9,19,1,names of bird/wren
+    """
+  with_labels(ann_rows, ben_rows, () => {
+    expect run_command("sounds.txt ann.csv ben.csv {options}") == printed(expected)
+  })
+}
+
 test "a mistake in a sheet is reported with its line, and nothing is printed" with scenarios {
   command = "sounds.txt ann.csv ben.csv --verdicts heard.csv"
   with_doubts(() => {
