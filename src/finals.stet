@@ -6,8 +6,8 @@ import ./findings { Finding }
 import ./groups { Group, hull, reaches }
 import ./labels { Label }
 import ./links
-import ./spans { Patch }
-import ./tree { Category }
+import ./spans { Measure, Patch }
+import ./tree { Category, Tree }
 import ./verdicts { Verdicts }
 
 pub table Basis {
@@ -153,6 +153,30 @@ pub proof fn verdicts_outrank_accepting(
   require has_verdict(finding.group, verdicts)
 
   claim final_labels(finding, verdicts, accepted) == final_labels(finding, verdicts, Set())
+}
+
+// If both listeners wrote the very same name in a group, then no name in it is lost to a vaguer
+// final label, unless by a verdict or an accepted name.
+pub proof fn shared_names_hide_nothing(
+  first: [Label],
+  second: [Label],
+  tree: Tree,
+  tolerance: Measure,
+  verdicts: Verdicts,
+  accepted: Set<Category>,
+) {
+  claim if findings.reconcile(first, second, tree, tolerance) returns found {
+    every finding in found {
+      group = finding.group
+      if group.first.any(a => group.second.any(b => a.source == b.source))
+          and not has_verdict(group, verdicts) {
+        every made in final_labels(finding, verdicts, accepted) {
+          accepted.has(made.source)
+            or (group.first + group.second).all(label => label.source == made.source)
+        }
+      }
+    }
+  }
 }
 
 // One listener's labels that were kept, under the names that they were kept by.

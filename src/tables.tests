@@ -171,6 +171,30 @@ test "the sheet has the rows of `groups` for just the groups that are heard agai
   expect sheet.all(row => to_hear.any(one => one[3].contains(row[7])))
 }
 
+test "a group with a shared name and another is on the sheet, and no other is there for its names" (
+  seed: u32,
+) {
+  var rng = random.new(seed)
+  review = review_of(morning(edit rng), morning(edit rng), park())
+  sheet = printed(:doubts, review)
+  for group in printed(:groups, review).chunks_by(row => row[0]) {
+    names = Set.of(group.map(row => row[7])).keys().sorted_by(name => samples.category(name))
+    is_shared = group.any(a => group.any(b => a[1] != b[1] and a[7] == b[7]))
+    why = sheet.first_where(row => row[0] == group[0][0]).map(row => row[7]) else ""
+    differences = group[0][8]
+    if not is_shared or names.size == 1 {
+      expect not why.starts_with("names of")
+    } else if differences.contains("confusion") {
+      expect why.contains(" (ann) or ")
+    } else if differences.contains("pitch") {
+      expect why == "pitch of {names.join("/")}"
+    } else {
+      expect why == "names of {names.join("/")}"
+        or (why == "timing of {names.join("/")}" and differences.contains("timing"))
+    }
+  }
+}
+
 // Both listeners give one sound every name. Ann renames each label, and Ben says yes or no.
 fn expect_sheet_reads_back(names: [Text], first_name: Str, second_name: Str) {
   categories = tree.parse(names.join("\n"))
