@@ -27,6 +27,8 @@
 11. `--accept` changes nothing in `agreed`, `groups` or `confusions`.
 12. A group in which any label has a verdict gives the same rows in the sheet and the same final
     labels, with or without `--accept`.
+13. If we both wrote the very same name in a group, it never gives a vaguer final label, unless by a
+    verdict or `--accept`.
 
 ## Other rules
 
@@ -96,7 +98,8 @@
   `--top` may then cut a different one.
 - A sound is worth hearing again if it's missed, kept apart or confused, or differs in pitch. So is
   one whose timing differs, if the time that the listeners share, less any long gaps, is under half
-  of the group's whole length. `--accept` lets off a confusion or timing, and none of the others.
+  of the group's whole length. So is a group in which both listeners wrote the very same name, if it
+  has any other name too. `--accept` lets off a confusion, timing or names, and none of the others.
 - A stretch has a second's margin on each side, which may run past the end of the recording. Doubts
   whose margins overlap are gathered, up to 30 seconds, but one long sound is never cut.
 - Stretches with the most doubts come first, and then the longest.

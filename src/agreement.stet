@@ -26,6 +26,14 @@ pub fn agreed_label(group: Group, tree: Tree) -> Agreed? {
     }
   }
 
+  // So a group that has only one name agrees on that name.
+  claim every one in group.first {
+    if (group.first + group.second).all(label => label.source == one.source)
+        and result is some(agreed) {
+      agreed.source == one.source
+    }
+  }
+
   // It doesn't stick out past either listener's labels, in time or in pitch.
   claim if result is some(agreed) {
     reaches(group.first, agreed.patch) and reaches(group.second, agreed.patch)

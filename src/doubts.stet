@@ -9,16 +9,23 @@ pub spec fn has_accepted_name(finding: Finding, accepted: Set<Category>) -> Bool
   finding.agreed is some(agreed) and accepted.has(agreed.source)
 }
 
-// Whether only listening again can settle it. A vaguer name or a different grouping is a matter of
-// habit, and so is timing, unless the listeners share less than half of the group's whole length.
-// `accepted` has every name that's good enough for an agreed label.
+// Whether only listening again can settle it. One listener's vaguer name or different grouping is a
+// matter of habit. `accepted` has every name that's good enough for an agreed label.
 pub fn is_worth_hearing(finding: Finding, accepted: Set<Category>) -> Bool {
-  (first, second) = finding.group.extents() else return true
+  if finding.group.first.is_empty() or finding.group.second.is_empty() { return true }
 
   // It may well be two birds, however good the name is.
   if finding.differences.has(:pitch) { return true }
   if finding.agreed is some(agreed) and accepted.has(agreed.source) { return false }
-  if finding.differences.has(:confusion) { return true }
+  finding.differences.has(:confusion)
+    or has_doubtful_timing(finding)
+    or has_doubtful_names(finding.group)
+}
+
+// Timing is a matter of habit too, unless the listeners share less than half of the group's whole
+// length.
+pub fn has_doubtful_timing(finding: Finding) -> Bool {
+  (first, second) = finding.group.extents() else return false
 
   // Each listener's gaps lie within the other's label in the pair that started the group. So they
   // are all in the shared time, and no moment is taken off twice.
@@ -26,6 +33,20 @@ pub fn is_worth_hearing(finding: Finding, accepted: Set<Category>) -> Bool {
   shares_half = first.time.shared(second.time) is some(shared)
     and (shared.length() - unmarked) * 2 >= first.time.hull(second.time).length()
   finding.differences.has(:timing) and not shares_half
+}
+
+// Once both listeners have written the very same name, any other may be a second bird.
+pub fn has_doubtful_names(group: Group) -> Bool {
+  claim result == group.first.any(a => {
+    group.second.any(b => a.source == b.source)
+      and (group.first + group.second).any(other => other.source != a.source)
+  })
+
+  labels = group.labels()
+  if labels.all(label => label.source == labels[0].source) { return false }
+
+  first_names = Set.of(group.first.map(label => label.source))
+  group.second.any(label => first_names.has(label.source))
 }
 
 pub table Standing {

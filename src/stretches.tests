@@ -1,4 +1,5 @@
 import random
+import ./doubts { has_doubtful_timing }
 import ./findings
 import ./labels { Label }
 import ./plain_pairing { is_marked, seconds_in }
@@ -67,7 +68,9 @@ test "every sound that one listener marked alone is in one stretch" (
   }
 }
 
-test "a sound that isn't confused is heard again just if both marked under half of it" (seed: u32) {
+test "a sound that isn't confused is heard again just for its names, or if both marked under half" (
+  seed: u32,
+) {
   tree = park()
   var rng = random.new(seed)
   for _ in 0..20 {
@@ -77,7 +80,11 @@ test "a sound that isn't confused is heard again just if both marked under half 
       group = finding.group
       seconds = seconds_in(group.extent().time)
       shared = seconds.count(at => is_marked(at, group.first) and is_marked(at, group.second))
-      expect doubts.has(finding) == (shared * 2 < seconds.size)
+      is_mistimed = shared * 2 < seconds.size
+      may_be_two = group.first.any(a => group.second.any(b => a.source == b.source))
+        and Set.of(group.labels().map(one => one.source)).size > 1
+      expect doubts.has(finding) == (is_mistimed or may_be_two)
+      expect has_doubtful_timing(finding) == (is_mistimed and group.labels().size > 1)
     }
   }
 }

@@ -1,5 +1,5 @@
 // The words for the findings, which the report and the CSV tables share.
-import ./doubts { Standing, is_worth_hearing }
+import ./doubts { Standing, has_doubtful_names, has_doubtful_timing }
 import ./findings { Finding }
 import ./labels { Label }
 import ./stretches { Stretch }
@@ -49,8 +49,10 @@ pub fn Review.reason(self, doubt: Finding) -> Text {
     "{first} or {second}"
   } else if doubt.differences.has(:pitch) {
     "pitch of {@sources(group.labels())}"
-  } else if is_worth_hearing(doubt, Set()) {
+  } else if has_doubtful_timing(doubt) {
     "timing of {@sources(group.labels())}"
+  } else if has_doubtful_names(group) {
+    "names of {@sources(group.labels())}"
   } else {
     "check of {@sources(group.labels())}"
   }
