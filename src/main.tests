@@ -659,6 +659,49 @@ test "kept labels of one name give one final label if they overlap solidly" with
   })
 }
 
+test "kept labels stand too if the one label of their name doesn't overlap them" with scenarios {
+  ann_rows = [
+    "0,200,2000,6000,bird", "10,12,2000,6000,wren", "80,82,2000,6000,wren",
+    "300,330,2000,6000,robin", "400,600,2000,6000,bird", "410,412,2000,6000,wren",
+    "442,444,2000,6000,wren",
+  ]
+  ben_rows = [
+    "0,90,2000,6000,bird", "40,42,2000,6000,wren", "302,306,2000,6000,blackbird",
+    "320,332,2000,6000,blackbird", "400,490,2000,6000,bird", "440,442,2000,6000,wren",
+  ]
+  sheet = """
+    listener,start,end,low,high,source,verdict
+    ann,0,200,2000,6000,bird,no
+    ann,10,12,2000,6000,wren,yes
+    ann,80,82,2000,6000,wren,yes
+    ben,0,90,2000,6000,bird,no
+    ben,40,42,2000,6000,wren,yes
+    ann,300,330,2000,6000,robin,yes
+    ben,302,306,2000,6000,blackbird,robin
+    ben,320,332,2000,6000,blackbird,robin
+    ann,400,600,2000,6000,bird,no
+    ann,410,412,2000,6000,wren,yes
+    ann,442,444,2000,6000,wren,yes
+    ben,400,490,2000,6000,bird,no
+    ben,440,442,2000,6000,wren,yes
+    """
+  expected = """
+    start,end,low,high,source,group,basis
+    10,12,2000,6000,wren,1,verdict
+    40,42,2000,6000,wren,1,verdict
+    80,82,2000,6000,wren,1,verdict
+    302,330,2000,6000,robin,2,verdict
+    410,412,2000,6000,wren,3,verdict
+    440,442,2000,6000,wren,3,verdict
+    442,444,2000,6000,wren,3,verdict
+    """
+  with_labels(ann_rows, ben_rows, () => {
+    write_file("heard.csv", sheet)
+    expect run_command("sounds.txt ann.csv ben.csv --verdicts heard.csv --csv final")
+      == printed(expected)
+  })
+}
+
 const example_sheet: Str = embed "../example/heard.csv"
 
 test "the round in README.md, from the sheet to final labels" with scenarios {
