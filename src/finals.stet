@@ -94,6 +94,15 @@ pub fn final_labels(
     }
   }
 
+  // No kept label is left out: each overlaps a final label of the name that it was kept under.
+  claim if is_settled(finding.group, verdicts) {
+    every source: Category {
+      every one in all_kept_as(source, finding.group, verdicts) {
+        result.any(label => label.source == source and label.patch.meets(one.patch))
+      }
+    }
+  }
+
   // A rejected label never stretches or trims a final one: each edge is a kept label's.
   claim every label in result {
     if is_doubt(finding, verdicts, accepted) {
