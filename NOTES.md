@@ -29,6 +29,8 @@
     labels, with or without `--accept`.
 13. If we both wrote the very same name in a group, it never gives a vaguer final label, unless by a
     verdict or `--accept`.
+14. Every label that's kept in a settled group overlaps one of that group's final labels, of the
+    name that it was kept under.
 
 ## Other rules
 

@@ -36,14 +36,21 @@ spec fn are_one_sound(first: [Label], second: [Label]) -> Bool {
   }
 }
 
-// It's what both listeners' labels span if they're one sound, and otherwise one label's own patch.
+// If the listeners' labels are one sound, it's what both span, or the patch of a label that's clear
+// of that. Otherwise it's any label's own patch.
 spec fn is_made_from(patch: Patch, first: [Label], second: [Label]) -> Bool {
+  opaque
+
+  is_own = first.any(label => label.patch == patch) or second.any(label => label.patch == patch)
   if are_one_sound(first, second) {
     any a: Patch, b: Patch {
-      is_extent(a, first) and is_extent(b, second) and a.shared(b) == patch
+      is_extent(a, first)
+        and is_extent(b, second)
+        and a.shared(b) is some(both)
+        and (patch == both or (is_own and not patch.meets(both)))
     }
   } else {
-    first.any(label => label.patch == patch) or second.any(label => label.patch == patch)
+    is_own
   }
 }
 
@@ -210,6 +217,10 @@ fn combine(first: [Label], second: [Label]) -> List<FinalLabel> {
       == (first + second).any(label => label.source == source)
   }
 
+  claim every one in first + second {
+    result.any(label => label.source == one.source and label.patch.meets(one.patch))
+  }
+
   sources = Set.of((first + second).map(label => label.source)).keys()
   var found = List<FinalLabel>()
   for at, source in sources {
@@ -218,10 +229,15 @@ fn combine(first: [Label], second: [Label]) -> List<FinalLabel> {
         == (sources[..at].has(label.source) and is_combined_from(label, first, second))
     }
 
-    invariant every done in sources[..at] { found.any(label => label.source == done) }
+    invariant every one in first + second {
+      if sources[..at].has(one.source) {
+        found.any(label => label.source == one.source and label.patch.meets(one.patch))
+      }
+    }
 
     patches = count_once(named(first, source), named(second, source))
     found.extend(patches.map(patch => FinalLabel { patch, source, basis: :verdict }))
+    prove every patch in patches { found.has(FinalLabel { patch, source, basis: :verdict }) }
   }
 
   prove every label: FinalLabel {
@@ -236,14 +252,23 @@ fn named(labels: [Label], source: Category) -> List<Label> {
 }
 
 // Each listener's labels of one name are about the same sound if, taken together, they overlap
-// solidly. Otherwise each label is a sound of its own.
+// solidly. A label that's clear of that sound is one of its own, as they all are if there's none.
 fn count_once(first: [Label], second: [Label]) -> List<Patch> {
   claim every patch: Patch { result.has(patch) == is_made_from(patch, first, second) }
-  claim result.size == if are_one_sound(first, second) { 1 } else { first.size + second.size }
+  claim result.size
+    == if are_one_sound(first, second) {
+      1 + (first + second).count(label => not label.patch.meets(result[0]))
+    } else {
+      first.size + second.size
+    }
 
+  claim every label in first + second { result.any(patch => patch.meets(label.patch)) }
+
+  patches = (first + second).map(label => label.patch)
   if hull(first) is some(a) and hull(second) is some(b) and links.is_solid(a, b) {
-    return [a.shared(b) else panic("a solid overlap is an overlap")]
+    both = a.shared(b) else panic("a solid overlap is an overlap")
+    return [both] + patches.filter(patch => not patch.overlaps(both))
   }
 
-  (first + second).map(label => label.patch)
+  patches
 }

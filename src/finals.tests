@@ -10,14 +10,21 @@ fn summary(first: [Label], second: [Label]) -> List<Text> {
 
 test "kept labels are one sound if they share half of the shorter run, and not if it's less" {
   run = [label("wren", 0, 1), label("wren", 3, 4)]
-  expect summary(run, [label("wren", 2, 9)]) == ["2-4 wren"]
+  expect summary(run, [label("wren", 2, 9)]) == ["0-1 wren", "2-4 wren"]
   expect summary(run, [label("wren", 2.01, 9)]) == ["0-1 wren", "2.01-9 wren", "3-4 wren"]
 }
 
 test "each name is taken by itself, and labels on one patch go in the tree's order" {
   first = [label("wren", 0, 2), label("blackbird", 0, 2), label("wren", 4, 6)]
   second = [label("wren", 0, 2), label("thrush", 0, 2)]
-  expect summary(first, second) == ["0-2 thrush", "0-2 blackbird", "0-2 wren"]
+  expect summary(first, second) == ["0-2 thrush", "0-2 blackbird", "0-2 wren", "4-6 wren"]
+}
+
+test "a kept label stands if it only touches the one label, or is at another pitch" {
+  song = label("wren", 2, 4)
+  expect summary([song, label("wren", 3.99, 5)], [song]) == ["2-4 wren"]
+  expect summary([song, label("wren", 4, 5)], [song]) == ["2-4 wren", "4-5 wren"]
+  expect summary([song], [song, label("wren", 2, 3, :low)]) == ["2-3 wren", "2-4 wren"]
 }
 
 test "one listener's kept labels all stand, even if they're the same" {

@@ -285,7 +285,8 @@ fn plain_final_rows(group: [Row]) -> List<Row> {
     sides = ["ann", "ben"].map(listener => kept.filter(row => row[1] == listener))
     boxes: List<Row> = if plain_shared(sides, 2) is some(time)
         and plain_shared(sides, 4) is some(pitch) {
-      [time + pitch]
+      outside = kept.filter(row => are_apart(row[2..4], time) or are_apart(row[4..6], pitch))
+      [time + pitch] + outside.map(row => copy row[2..6])
     } else {
       kept.map(row => copy row[2..6])
     }
@@ -294,6 +295,11 @@ fn plain_final_rows(group: [Row]) -> List<Row> {
   }
 
   found.sorted_by(row => row[..4].map(number))
+}
+
+// Whether one range ends by the time that the other starts.
+fn are_apart(a: [Text], b: [Text]) -> Bool {
+  number(a[1]) <= number(b[0]) or number(b[1]) <= number(a[0])
 }
 
 // What both sides span in this column and the next, if that's at least half of either's span.
