@@ -1068,6 +1068,15 @@ test "a mistake is reported with its place, and nothing is printed" with scenari
   })
 }
 
+test "a stray space in the tree is refused" with scenarios {
+  message = "the indent doesn't line up with a category above, and isn't one step deeper"
+  with_labels(["0,4,2000,6000,wren"], ["0,4,2000,6000,robin"], () => {
+    write_file("sounds.txt", "bird\n  robin\n   wren\n  thrush\n")
+    expect run_command("sounds.txt ann.csv ben.csv --csv final")
+      == CommandResult { exit_code: 1, stderr: "dawn: sounds.txt:3: {message}\n" }
+  })
+}
+
 test listener_names {
   "may/ann.csv", "ben"         => ("ann", "ben")
   "ann.v2.csv", "../ann.csv"   => ("ann.v2", "ann")
