@@ -1,3 +1,4 @@
+import random
 import ./samples { category, park }
 
 fn common_name(a: Str, b: Str) -> Text? {
@@ -65,6 +66,56 @@ test "an outline gives each category the nearest shallower one as its parent" (s
   tree = parse(text)
   for at, depth in depths {
     expect tree.find("name {at}") == at
+    expect tree.nodes[at].parent == depths[..at].find_last_where(above => above < depth)
+  }
+}
+
+// An outline's indents, of which about one in six has a space or a tab too many, or one too few.
+fn drawn_indents(edit rng: random.Rng) -> List<Text> {
+  margin = ["", "", " ", "\t"][rng.below(4)]
+  step = [" ", "  ", "   ", "\t", "\t "][rng.below(5)]
+  var indents = List<Text>(), depth = -1
+  for _ in 0..=rng.below(8) {
+    depth = rng.below(depth + 2)
+    var indent = margin + step.repeat(depth)
+    match rng.below(18) {
+      0 => indent.add(" ")
+      1 => indent.insert(0, "\t")
+      2 => _ = indent.pop()
+      else => {}
+    }
+
+    indents.push(indent)
+  }
+
+  indents
+}
+
+test "an outline is read just if every indent is a whole number of its first step" (seed: u32) {
+  var rng = random.new(seed)
+  indents = drawn_indents(edit rng)
+
+  // Each category follows a comment, which may have any indent.
+  var text = ""
+  for at, indent in indents {
+    text.add("{" ".repeat(rng.below(9))}# note\n{indent}name {at}\n")
+  }
+
+  margin = indents[0]
+  step = (indents.first_where(indent => indent != margin) else margin).strip_prefix(margin) else ""
+  var depths = List<Int>()
+  for at, indent in indents {
+    allowed = List.filled_by((depths.last() else -1) + 2, steps => margin + step.repeat(steps))
+    depth = allowed.find(indent) else {
+      expect parse(text) fails TreeError { line: 2 * at + 2, problem: :uneven_indent }
+      return
+    }
+
+    depths.push(depth)
+  }
+
+  tree = parse(text)
+  for at, depth in depths {
     expect tree.nodes[at].parent == depths[..at].find_last_where(above => above < depth)
   }
 }
