@@ -39,6 +39,7 @@
   renamed first.
 - The tree may have several top-level categories, blank lines, and comment lines that start with `#`.
 - Names ignore case. A name that's in the tree twice is a mistake, and so is an uneven indent.
+  Indents are compared as text, so a tab never matches spaces. The top level may be indented too.
 - A labels file is UTF-8, split by commas, tabs, semicolons or bars. Its columns may be in any order
   or case. Other columns and blank rows are ignored. Any other row has to be as wide as the header,
   and a cell with a `"` in it has to be quoted, whatever the separator.

@@ -18,7 +18,7 @@ pub data TreeError { line: Int, problem: Problem }
 pub fn Problem.message(self) -> Text {
   match self {
     :repeated(name) => "\"{name}\" is already in the tree"
-    :uneven_indent => "the indent doesn't line up with a category above"
+    :uneven_indent => "the indent doesn't line up with a category above, and isn't one step deeper"
   }
 }
 
@@ -28,16 +28,20 @@ type Level { indent: Text, category: Category }
 // Reads an outline that has a category on each line, indented under the one that it's a kind of.
 pub fn parse(text: Str) -> Tree {
   var tree = Tree { nodes: [], by_name: Map() }, levels = List<Level>()
+
+  // What each indent adds to its parent's. The first category that has a parent sets it.
+  var step: Text? = none
   for index, line in text.trim_prefix("\u{feff}").lines() {
     name = unicode.trim(line)
     if name.is_empty() or name.starts_with("#") { continue }
 
     (indent, _) = line.cut_text(name)
-    depth = depth_of(indent, levels)
+    depth = depth_of(indent, levels, step)
       else fail TreeError { line: index + 1, problem: :uneven_indent }
     if tree.find(name) is not none { fail TreeError { line: index + 1, problem: :repeated(name) } }
 
     levels.truncate(depth)
+    if step is none and levels.last() is some(parent) { step = indent.trim_prefix(parent.indent) }
     category = tree.add(name, levels.last()?.category)
     levels.push(Level { indent, category })
   }
@@ -46,9 +50,12 @@ pub fn parse(text: Str) -> Tree {
 }
 
 // Indents are compared as text, since a tab isn't worth any certain number of spaces.
-fn depth_of(indent: Str, levels: [Level]) -> Size? {
+fn depth_of(indent: Str, levels: [Level], step: Text?) -> Size? {
   deepest = levels.last() else return 0
-  if indent.size > deepest.indent.size and indent.starts_with(deepest.indent) { return levels.size }
+  if indent.strip_prefix(deepest.indent) is some(added) and not added.is_empty() {
+    return if step is none or step == added { levels.size } else { none }
+  }
+
   levels.find_where(level => level.indent == indent)
 }
 
