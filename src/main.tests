@@ -1077,6 +1077,60 @@ test "a stray space in the tree is refused" with scenarios {
   })
 }
 
+const three_songs = ["0,4,2000,6000,wren", "10,14,2000,6000,robin", "20,24,2000,6000,wren"]
+const stray_quote = "a cell runs over a line and may hold another row, so look for a stray quote"
+
+test "ditto marks that would swallow a label are refused" with scenarios {
+  ann_labels = """
+    start,end,low,high,source,notes
+    0,4,2000,6000,wren,faint
+    10,14,2000,6000,robin,"
+    20,24,2000,6000,wren,"
+    """
+  with_labels([], three_songs, () => {
+    write_file("ann.csv", ann_labels)
+    expect run_command("sounds.txt ann.csv ben.csv --csv final")
+      == CommandResult { exit_code: 1, stderr: "dawn: ann.csv:3: {stray_quote}\n" }
+  })
+}
+
+test "ditto marks in a sheet are refused, even beside a blank verdict" with scenarios {
+  sheet = """
+    listener,start,end,low,high,source,verdict,notes
+    ann,0,4,2000,6000,wren,,"
+    ben,0,4,2000,6000,wren,no,"
+    """
+  with_labels(three_songs, three_songs, () => {
+    write_file("heard.csv", sheet)
+    expect run_command("sounds.txt ann.csv ben.csv --verdicts heard.csv --csv final")
+      == CommandResult { exit_code: 1, stderr: "dawn: heard.csv:2: {stray_quote}\n" }
+  })
+}
+
+test "a note may have two lines or many commas, and a tree may have any step" with scenarios {
+  ann_labels = """
+    start,end,low,high,source,notes
+    0,4,2000,6000,wren,"faint, far, left,
+    low, brief"
+    10,14,2000,6000,robin,"near, loud, clear, high, long, right"
+    20,24,2000,6000,wren,
+    """
+  expected = """
+    start,end,low,high,source,group,basis
+    0,4,2000,6000,wren,1,agreed
+    10,14,2000,6000,robin,2,agreed
+    20,24,2000,6000,wren,3,agreed
+    """
+  with_labels([], three_songs, () => {
+    write_file(
+      "sounds.txt",
+      "bird\n   thrush\n      blackbird\n # small birds\n   robin\n   wren\n",
+    )
+    write_file("ann.csv", ann_labels)
+    expect run_command("sounds.txt ann.csv ben.csv --csv final") == printed(expected)
+  })
+}
+
 test listener_names {
   "may/ann.csv", "ben"         => ("ann", "ben")
   "ann.v2.csv", "../ann.csv"   => ("ann.v2", "ann")
