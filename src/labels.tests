@@ -115,3 +115,33 @@ test "a damaged file is read or refused, without a panic" (position: u16, new_by
   if new_byte is some(byte) { bytes[index] = byte } else { bytes.truncate(index) }
   expect not refusal(bytes.utf8_lossy()).is_empty()
 }
+
+test "a hand-typed file gives a label for every row, or is refused" (seed: u32) {
+  var rng = random.new(seed)
+  separator = each(",", "\t", ";", "|")
+  titles = ["note", "note", "note", "note", "\"note"]
+  notes = ["", "faint", "\"", "\"", "\"", "\"far", "12\"", "\"far{separator} faint\""]
+  categories = park()
+  for _ in 0..100 {
+    // A column that has no cell here is for notes.
+    var columns: List<(Text, Text?)> = [
+      ("start", "1.5"),
+      ("end", "2"),
+      ("low", "4000"),
+      ("high", "9000"),
+      ("source", "wren"),
+    ]
+    for _ in 0..=rng.below(4) { columns.push((titles[rng.below(titles.size)], none)) }
+    if rng.below(2) == 0 { rng.shuffle(edit columns) }
+
+    var lines: List<Text> = [columns.map(column => column.0).join(separator)]
+    for _ in 0..=rng.below(3) {
+      lines.push(
+        columns.map(column => column.1 else Text(notes[rng.below(notes.size)])).join(separator)
+      )
+    }
+
+    found = parse(lines.join("\n"), categories) catch _ { continue }
+    expect found.size == lines.size - 1
+  }
+}
