@@ -31,6 +31,7 @@
     verdict or `--accept`.
 14. Every label that's kept in a settled group overlaps one of that group's final labels, of the
     name that it was kept under.
+15. A stray quote never makes a whole row disappear unreported.
 
 ## Other rules
 
@@ -112,7 +113,7 @@
 
 ### Verdicts
 - A sheet is read by the rules for a labels file. A row with a blank verdict is ignored whatever its
-  other cells say, but it still has to be as wide as the header.
+  other cells say, but it still has to be as wide as the header, and free of stray quotes.
 - A listener's name ignores case and the spaces around it, unless only those tell the two apart. A
   name that's neither listener's fits no label.
 - If the listeners are "first" and "second", a sheet only fits the files in the order that made it.

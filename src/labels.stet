@@ -20,6 +20,7 @@ pub table Column {
 
 pub type Problem =
   | bad_csv(csv.ErrorKind)
+  | stray_quote
   | missing_column(Column)
   | bad_number(Column, cell: Text)
   | not_above(upper: Column, lower: Column)
@@ -30,6 +31,7 @@ pub data LabelError { line: Int, problem: Problem }
 pub fn Problem.message(self) -> Text {
   match self {
     :bad_csv(kind) => "{kind.message()}"
+    :stray_quote => "a cell runs over a line and may hold another row, so look for a stray quote"
     :missing_column(column) => "the header has no \"{column.name}\" column"
     :bad_number(column, cell) => "{column.name} is \"{cell}\", not a number from 0 to a trillion"
     :not_above(upper, lower) => "{upper.name} has to be greater than {lower.name}"
@@ -50,21 +52,35 @@ pub fn parse(text: Str, tree: Tree) -> List<Label> {
 // Reads a file a row at a time, by the rules for a labels file.
 pub type Rows { reader: csv.Reader, header: Header }
 
-// Where each column is in a row, and how many cells a row has.
-data Header { positions: Map<Column, Size>, width: Size }
+// Where each column is in a row, how many cells a row has, and what lies between them.
+data Header { positions: Map<Column, Size>, width: Size, separator: csv.Separator }
 
 // Reads the header, which has to have these columns.
 pub fn Rows.new(text: Str, columns: [Column]) -> Rows {
-  var reader = csv.reader(text, find_separator(text, columns))
-  header = read_header(edit reader, columns)
+  separator = find_separator(text, columns)
+  var reader = csv.reader(text, separator)
+  header = read_header(edit reader, separator, columns)
   Rows { reader, header }
 }
 
 // Moves to the next row that isn't blank, or returns false if there's none.
 pub fn Rows.next(edit self) -> Bool {
-  if not next_filled_row(edit @reader) { return false }
-  if @reader.row.size != @header.width { fail error_at(@reader, :bad_csv(:wrong_cell_count)) }
-  true
+  while next_row(edit @reader) {
+    if hides_a_row(@reader.row, @header.separator, @header.width) {
+      fail error_at(@reader, :stray_quote)
+    }
+
+    if is_blank(@reader.row) { continue }
+    if @reader.row.size != @header.width { fail error_at(@reader, :bad_csv(:wrong_cell_count)) }
+    return true
+  }
+
+  false
+}
+
+// A stray quote runs its cell on to the next quote, and so takes in the rows between them.
+fn hides_a_row(row: [Text], separator: csv.Separator, width: Size) -> Bool {
+  row.any(cell => cell.has('\n') and cell.split(separator).count() >= width)
 }
 
 // The one that finds the most of our columns. A guess from the whole text can be misled by notes.
@@ -77,22 +93,25 @@ fn find_separator(text: Str, columns: [Column]) -> csv.Separator {
   }) else panic("there are separators to choose from")
 }
 
-// A spreadsheet saves an empty row as a line of commas.
-fn next_filled_row(edit reader: csv.Reader) -> Bool {
-  loop {
-    has_row = reader.next() catch e { fail LabelError { line: e.line, problem: :bad_csv(e.kind) } }
-    if not has_row { return false }
-    if not reader.row.all(cell => cell.is_blank()) { return true }
-  }
+fn next_row(edit reader: csv.Reader) -> Bool {
+  reader.next() catch e { fail LabelError { line: e.line, problem: :bad_csv(e.kind) } }
 }
+
+// A spreadsheet saves an empty row as a line of commas.
+fn is_blank(row: [Text]) -> Bool { row.all(cell => cell.is_blank()) }
 
 fn read_names(edit reader: csv.Reader) -> List<Text> {
-  if not next_filled_row(edit reader) { return [] }
-  reader.row.map(name => name.trim().lower_ascii())
+  while next_row(edit reader) {
+    if not is_blank(reader.row) { return reader.row.map(name => name.trim().lower_ascii()) }
+  }
+
+  []
 }
 
-fn read_header(edit reader: csv.Reader, columns: [Column]) -> Header {
+fn read_header(edit reader: csv.Reader, separator: csv.Separator, columns: [Column]) -> Header {
   names = read_names(edit reader)
+  if hides_a_row(reader.row, separator, names.size) { fail error_at(reader, :stray_quote) }
+
   var positions = Map<Column, Size>()
   for column in columns {
     positions[column] = names.find(column.name) else fail error_at(reader, :missing_column(column))
@@ -101,7 +120,7 @@ fn read_header(edit reader: csv.Reader, columns: [Column]) -> Header {
     }
   }
 
-  Header { positions, width: names.size }
+  Header { positions, width: names.size, separator }
 }
 
 pub fn Rows.label(self, tree: Tree) -> Label {

@@ -116,6 +116,39 @@ test "a damaged file is read or refused, without a panic" (position: u16, new_by
   expect not refusal(bytes.utf8_lossy()).is_empty()
 }
 
+test "a cell of two lines is refused just if it has as many separators as the header" {
+  separator = each(",", "\t", ";", "|")
+  line_end = each("\n", "\r\n")
+  count = each(0..8)
+  note = "\"far{line_end}faint{",".repeat(count)}\""
+  text = "start,end,low,high,source,note\n\n1.5,2,4000,9000,wren,{note}".replace(",", separator)
+  if count >= 5 {
+    expect parse(text, park()) fails LabelError { line: 3, problem: :stray_quote }
+  } else {
+    expect parse(text, park()) == [wren_on_line(3)]
+  }
+}
+
+fn line_of_stray_quote(text: Str) -> Int? {
+  _ = parse(text, park()) catch e {
+    if e.problem is :stray_quote { return e.line }
+    fail e
+  }
+
+  none
+}
+
+test "a stray quote is found in the header, in a blank row and in a row of the wrong width" {
+  expect line_of_stray_quote("start;end;low;high;source;\"note\n1;2;3;4;wren;\"") == 1
+  expect line_of_stray_quote("{header}\"\n,,,,\"".replace(",", "\t")) == 2
+  expect line_of_stray_quote("{header}1,2,3,4,wren,\"\n1,2,3,4,wren,\"") == 2
+}
+
+test "only the file's own separator counts toward a stray quote" {
+  text = "start;end;low;high;source;note\n1;2;3;4;wren;\"a,b,c\nd,e,f,g\""
+  expect line_of_stray_quote(text) is none
+}
+
 test "a hand-typed file gives a label for every row, or is refused" (seed: u32) {
   var rng = random.new(seed)
   separator = each(",", "\t", ";", "|")
