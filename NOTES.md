@@ -5,6 +5,10 @@
   has an accepted name "is no longer worth hearing again". But the ticket doesn't mention pitch or
   rule 7, and such a group may well be two birds, which a survey would count as one. For now rule 7
   holds, so the group stays a doubt until it's settled, even if it's a confusion too.
+- Should a row be refused if stray quotes hide another, but no one cell has a row's worth of
+  separators? With three columns for notes, a row that ends in `",","` above one that ends in
+  `pond,",faint` does that. The ticket on stray quotes says that "other cells are read as before",
+  but then the second row vanishes, against rules 3 and 15. For now those hold, so it's refused.
 
 ## What must always hold
 1. An agreed label never names a sound more specifically than both of us did, and never sticks out

@@ -1,6 +1,7 @@
 // One listener's labels, and the CSV file that they're read from.
 import csv
 import ./spans { Measure, Patch, Span }
+import ./stray_quotes
 import ./tree { Category, Tree }
 
 // `line` is the label's line in its file, which tells it from another that says the same.
@@ -66,7 +67,7 @@ pub fn Rows.new(text: Str, columns: [Column]) -> Rows {
 // Moves to the next row that isn't blank, or returns false if there's none.
 pub fn Rows.next(edit self) -> Bool {
   while next_row(edit @reader) {
-    if hides_a_row(@reader.row, @header.separator, @header.width) {
+    if stray_quotes.row_hides_another(@reader.row, @header.separator, @header.width) {
       fail error_at(@reader, :stray_quote)
     }
 
@@ -76,11 +77,6 @@ pub fn Rows.next(edit self) -> Bool {
   }
 
   false
-}
-
-// A stray quote runs its cell on to the next quote, and so takes in the rows between them.
-fn hides_a_row(row: [Text], separator: csv.Separator, width: Size) -> Bool {
-  row.any(cell => cell.has('\n') and cell.split(separator).count() >= width)
 }
 
 // The one that finds the most of our columns. A guess from the whole text can be misled by notes.
@@ -110,7 +106,7 @@ fn read_names(edit reader: csv.Reader) -> List<Text> {
 
 fn read_header(edit reader: csv.Reader, separator: csv.Separator, columns: [Column]) -> Header {
   names = read_names(edit reader)
-  if hides_a_row(reader.row, separator, names.size) { fail error_at(reader, :stray_quote) }
+  if stray_quotes.header_hides_a_row(reader.row, separator) { fail error_at(reader, :stray_quote) }
 
   var positions = Map<Column, Size>()
   for column in columns {

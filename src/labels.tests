@@ -144,6 +144,26 @@ test "a stray quote is found in the header, in a blank row and in a row of the w
   expect line_of_stray_quote("{header}1,2,3,4,wren,\"\n1,2,3,4,wren,\"") == 2
 }
 
+const noted_header = "start,end,low,high,source,site,wind,note\n"
+
+test "a stray quote is found even if no one cell has all of the hidden row's separators" {
+  expect line_of_stray_quote("{noted_header}1,2,3,4,wren,\",\",\"\n5,6,3,4,wren,pond,\",faint") == 2
+  expect line_of_stray_quote("start,end,low,high,source,site,\"note\n1,2,3,4,wren,\",faint") == 1
+}
+
+test "a row's notes may have any number of separators between them, if they hide no row" {
+  notes = each(
+    "\"a,b,c,d,e,f,g,h\",,\"far\nfaint\"",
+    "\"a\nb,c,d,e\",\"f,g,h,i\nj\",",
+    "\"a,b,c\nd,e,f\",\"g,h,i,j,k\nl\",",
+    ",,\"peaks at\n1,2,3,4,5,6,7\"",
+  )
+  expect parse("{noted_header}1.5,2,4000,9000,wren,{notes}", park()) == [wren_on_line(2)]
+
+  // Here the second line is as wide as the header, and the numbers in it are the row's own.
+  expect parse("note,{header}\"far\nfaint\",1.5,2,4000,9000,wren", park()) == [wren_on_line(2)]
+}
+
 test "only the file's own separator counts toward a stray quote" {
   text = "start;end;low;high;source;note\n1;2;3;4;wren;\"a,b,c\nd,e,f,g\""
   expect line_of_stray_quote(text) is none
