@@ -1131,6 +1131,17 @@ test "a note may have two lines or many commas, and a tree may have any step" wi
   })
 }
 
+test "a second sheet is a bad option" with scenarios {
+  options = "--verdicts monday.csv --verdicts tuesday.csv --csv final"
+  with_labels(three_songs[..2], three_songs[..1], () => {
+    write_file("monday.csv", "{sheet_header}ann,0,4,2000,6000,wren,no\nben,0,4,2000,6000,wren,no")
+    write_file("tuesday.csv", "{sheet_header}ann,10,14,2000,6000,robin,yes")
+    outcome = run_command("sounds.txt ann.csv ben.csv {options}")
+    expect outcome.exit_code == 2 and outcome.stdout.is_empty()
+    expect outcome.stderr.contains("--verdicts") and outcome.stderr.contains("only be given once")
+  })
+}
+
 test listener_names {
   "may/ann.csv", "ben"         => ("ann", "ben")
   "ann.v2.csv", "../ann.csv"   => ("ann.v2", "ann")
