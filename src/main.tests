@@ -1,4 +1,5 @@
 // These tests run the real main on a simulated machine.
+import random
 import server/scenarios { CommandResult, run_command, write_file }
 
 const sounds: Str = embed "../example/sounds.txt"
@@ -1139,6 +1140,35 @@ test "a second sheet is a bad option" with scenarios {
     outcome = run_command("sounds.txt ann.csv ben.csv {options}")
     expect outcome.exit_code == 2 and outcome.stdout.is_empty()
     expect outcome.stderr.contains("--verdicts") and outcome.stderr.contains("only be given once")
+  })
+}
+
+test "no sheet on a command line goes unread, and other options may repeat" (seed: u32)
+    with scenarios {
+  var rng = random.new(seed)
+  sheets = [
+    "--verdicts no.csv",
+    "--verdicts=no.csv",
+    "--verdicts blank.csv",
+    "--verdicts=blank.csv",
+  ]
+  others = ["--top 1", "--top 2", "--tolerance 1s", "--accept wren", "--csv final"]
+  given = List.filled_by(rng.below(4), _ => sheets[rng.below(sheets.size)])
+  var words = given + List.filled_by(rng.below(5), _ => others[rng.below(others.size)])
+  words.push("sounds.txt ann.csv ben.csv --csv final")
+  rng.shuffle(edit words)
+
+  with_labels(three_songs[..1], three_songs[..1], () => {
+    write_file("no.csv", "{sheet_header}ann,0,4,2000,6000,wren,no\nben,0,4,2000,6000,wren,no")
+    write_file("blank.csv", sheet_header)
+    outcome = run_command(words.join(" "))
+    if given.size > 1 {
+      expect outcome.exit_code == 2 and outcome.stdout.is_empty()
+      expect outcome.stderr.contains("--verdicts")
+    } else {
+      expect outcome.exit_code == 0
+      expect outcome.stdout.contains("wren") == not given.any(sheet => sheet.ends_with("no.csv"))
+    }
   })
 }
 
