@@ -118,12 +118,28 @@ fn stem(file: Str) -> Text {
   printf.replace_control_chars((name else folder).cut_last('.').0)
 }
 
+// `cli` keeps just the last --verdicts. With a List it would keep them all, but then --help would
+// say that the option can be repeated.
+fn count_sheets() -> Int {
+  var count = 0
+  for word in Env.args() {
+    if word == "--" { break }
+    if word == "--verdicts" or word.starts_with("--verdicts=") { count += 1 }
+  }
+
+  count
+}
+
 fn report_error(exit_code: u8, message: Str) -> u8 {
   io.report(exit_code, "dawn: {system.unquoted_line(message)}")
 }
 
 fn main() -> u8 {
   options = cli.read<Options>("dawn") catch e { return cli.report(e) }
+  if count_sheets() > 1 {
+    return cli.report(cli.invalid("dawn", "--verdicts can only be given once"))
+  }
+
   review = read_review(options) catch e {
     return match e {
       BadInput(bad) => report_error(1, "{bad.file}:{bad.line}: {bad.message}")

@@ -1143,6 +1143,14 @@ test "a second sheet is a bad option" with scenarios {
   })
 }
 
+test "a file's name after -- isn't a second sheet" with scenarios {
+  with_example(() => {
+    write_file("--verdicts", ben)
+    write_file("heard.csv", sheet_header)
+    expect run_command("--verdicts heard.csv -- sounds.txt ann.csv --verdicts").exit_code == 0
+  })
+}
+
 test "no sheet on a command line goes unread, and other options may repeat" (seed: u32)
     with scenarios {
   var rng = random.new(seed)
