@@ -1,10 +1,6 @@
 # Notes
 
 ## Open questions
-- Should `--accept` take a group that differs in pitch? By its ticket, any group whose agreed label
-  has an accepted name "is no longer worth hearing again". But the ticket doesn't mention pitch or
-  rule 7, and such a group may well be two birds, which a survey would count as one. For now rule 7
-  holds, so the group stays a doubt until it's settled, even if it's a confusion too.
 - Should a row be refused if stray quotes hide another, but no one cell has a row's worth of
   separators? With three columns for notes, a row that ends in `",","` above one that ends in
   `pond,",faint` does that. The ticket on stray quotes says that "other cells are read as before",
@@ -23,7 +19,7 @@
    far longer, unless separate pitch ranges keep the sound from that namesake. README.md says what
    a namesake is, and how long is far longer.
 7. An agreed label that rests on less than half of the narrower listener's pitch range is in a
-   stretch to hear again until it's settled.
+   stretch to hear again until it's settled, whatever names are accepted.
 8. Every final label is the agreed label of a group that isn't a doubt, or is made only from labels
    that verdicts kept in one settled group. A rejected label never shapes one.
 9. Every doubt is either settled or in a stretch to hear again.

@@ -1,5 +1,8 @@
 # Reviews
 
+The owner has since decided every case in these two reviews. Cases 1, 2 and 5 of the first, and 1, 2
+and 4 of the second, were faults and are fixed. The others stay, and README.md gives them.
+
 ## 2027-01-07, at a7102c3
 
 **No bug found.**
