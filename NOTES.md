@@ -1,11 +1,5 @@
 # Notes
 
-## Open questions
-- Should a row be refused if stray quotes hide another, but no one cell has a row's worth of
-  separators? With three columns for notes, a row that ends in `",","` above one that ends in
-  `pond,",faint` does that. The ticket on stray quotes says that "other cells are read as before",
-  but then the second row vanishes, against rules 3 and 15. For now those hold, so it's refused.
-
 ## What must always hold
 1. An agreed label never names a sound more specifically than both of us did, and never sticks out
    past what either of us marked, in time or in pitch.
@@ -31,7 +25,8 @@
     verdict or `--accept`.
 14. Every label that's kept in a settled group overlaps one of that group's final labels, of the
     name that it was kept under.
-15. A stray quote never makes a whole row disappear unreported.
+15. No stray quote may hide a whole row. A row or a header that would hide one is refused, even if
+    no one cell has a row's worth of separators.
 
 ## Other rules
 
