@@ -2,36 +2,149 @@
 import random
 import server/scenarios { CommandResult, run_command, write_file }
 
-const sounds: Str = embed "../example/sounds.txt"
-const ann: Str = embed "../example/ann.csv"
-const ben: Str = embed "../example/ben.csv"
+// The tree of categories, and each listener's labels.
+data Files { outline: Text = small_tree, ann: Text, ben: Text }
 
-fn with_example(scene: fn()) {
-  files = [("sounds.txt", sounds.bytes), ("ann.csv", ann.bytes), ("ben.csv", ben.bytes)]
+const file_names = "sounds.txt ann.csv ben.csv"
+
+fn with_files(given: Files, scene: fn()) {
+  files = [
+    ("sounds.txt", given.outline.bytes),
+    ("ann.csv", given.ann.bytes),
+    ("ben.csv", given.ben.bytes),
+  ]
   scenarios.run(main, autostart: false, files: files, scene)
 }
 
+// Runs the command on the three files, with Ann's first.
+fn dawn(options: Str = "") -> CommandResult { run_command("{file_names} {options}") }
+
 fn printed(text: Str) -> CommandResult { CommandResult { stdout: "{text}\n" } }
+
+fn labels_file(rows: [Str]) -> Text { "start,end,low,high,source\n" + rows.join("\n") }
+
+fn files_of(ann_rows: [Str], ben_rows: [Str], outline: Str = small_tree) -> Files {
+  Files { outline, ann: labels_file(ann_rows), ben: labels_file(ben_rows) }
+}
+
+const sheet_header = "listener,start,end,low,high,source,verdict\n"
+
+const small_tree = """
+  bird
+    thrush
+      blackbird
+      song thrush
+    warbler
+      blackcap
+    robin
+    wren
+    wood pigeon
+  traffic
+  """
+
+const three_songs = ["0,4,2000,6000,wren", "10,14,2000,6000,robin", "20,24,2000,6000,wren"]
+
+const example_tree: Str = embed "../example/sounds.txt"
+const example_ann: Str = embed "../example/ann.csv"
+const example_ben: Str = embed "../example/ben.csv"
+const example = Files { outline: example_tree, ann: example_ann, ben: example_ben }
+
+// Six groups, of which four are worth hearing again.
+const four_doubts = Files {
+  outline: example.outline,
+  ann: """
+    start,end,low,high,source
+    2,6.1,3500,9000,wren
+    21,24,1500,7000,blackbird
+    47,51,2000,6500,blackcap
+    48,52.5,300,800,wood pigeon
+    75,79,2000,6500,blackcap
+    """,
+  ben: """
+    start,end,low,high,source
+    2.1,6,3600,8800,wren
+    21.1,24.1,1500,7500,thrush
+    47.1,51.2,1800,6500,garden warbler
+    75.2,79.1,1800,6000,garden warbler
+    92,104,50,900,aircraft
+    """,
+}
+
+// Six groups. Two agree on a warbler, one only on "bird" and one only on "noise".
+const warblers = Files {
+  outline: """
+    bird
+      thrush
+        blackbird
+        song thrush
+      warbler
+        blackcap
+        garden warbler
+      robin
+      wren
+      wood pigeon
+    noise
+      traffic
+      aircraft
+    """,
+  ann: """
+    start,end,low,high,source
+    2,6,3500,9000,wren
+    47,51,2000,6500,blackcap
+    100,110,2000,6500,blackcap
+    150,153,2000,6500,blackcap
+    200,212,50,900,traffic
+    250,254,300,800,wood pigeon
+    """,
+  ben: """
+    start,end,low,high,source
+    2.1,6,3600,8800,wren
+    47.1,51.2,1800,6500,garden warbler
+    100,103,2000,6000,blackcap
+    150,153,2200,7000,robin
+    201,212,50,800,aircraft
+    """,
+}
+
+// Four groups with several names. Only in the first two did both listeners write the same one.
+const hidden_birds = Files {
+  ann: """
+    start,end,low,high,source
+    0,4,2000,6000,wren
+    0,8,2000,6000,bird
+    100,140,2000,6000,bird
+    110,112,2000,6000,wren
+    200,204,2000,6000,blackbird
+    300,320,2000,6000,thrush
+    """,
+  ben: """
+    start,end,low,high,source
+    0,4,2000,6000,wren
+    100,140,2000,6000,bird
+    130,132,2000,6000,robin
+    200,204,2000,6000,thrush
+    300,308,2000,6000,blackbird
+    312,320,2000,6000,song thrush
+    """,
+}
 
 const example_report: Str = embed "../example/report.txt"
 
 test "the report" with scenarios {
-  with_example(() => {
-    expect run_command("sounds.txt ann.csv ben.csv") == CommandResult { stdout: example_report }
-  })
+  with_files(example, () => { expect dawn() == CommandResult { stdout: example_report } })
 }
 
 test "a shortened list says how much it leaves out" with scenarios {
-  with_example(() => {
-    shown = run_command("sounds.txt ann.csv ben.csv --top 1").stdout
+  with_files(example, () => {
+    shown = dawn("--top 1").stdout
     expect shown.contains("\nand 1 more, in --csv confusions\n")
     expect shown.ends_with("missed by ben\nand 2 more, in --csv stretches\n")
-    expect run_command("sounds.txt ann.csv ben.csv --top 0").exit_code == 2
+    expect dawn("--top 0").exit_code == 2
   })
 }
 
 test "a report on no labels says that there's nothing to show" with scenarios {
-  with_example(() => {
+  with_files(example, () => {
     write_file("quiet.csv", "start,end,low,high,source\n")
     shown = run_command("sounds.txt quiet.csv quiet.csv").stdout
     expect shown.starts_with("Agreed labels\nnone\n")
@@ -49,11 +162,10 @@ test "the agreed labels" with scenarios {
     47.1,51,2000,6500,warbler,5,confusion
     75.2,79,2000,6000,warbler,7,confusion
     """
-  with_example(() => {
-    expect run_command("sounds.txt ann.csv ben.csv --csv agreed") == printed(expected)
+  with_files(example, () => {
+    expect dawn("--csv agreed") == printed(expected)
     expect run_command("sounds.txt ben.csv ann.csv --csv agreed") == printed(expected)
-    expect run_command("sounds.txt ann.csv ben.csv --csv agreed --tolerance 0.7s")
-      == printed(expected.replace("timing", ""))
+    expect dawn("--csv agreed --tolerance 0.7s") == printed(expected.replace("timing", ""))
 
     write_file("agreed.csv", expected)
     expect run_command("sounds.txt agreed.csv ann.csv").exit_code == 0
@@ -80,9 +192,7 @@ test "the groups have a row for each label" with scenarios {
     7,ben,7,75.2,79.1,1800,6000,garden warbler,confusion
     8,ben,8,92,104,50,900,aircraft,missed
     """
-  with_example(() => {
-    expect run_command("sounds.txt ann.csv ben.csv --csv groups") == printed(expected)
-  })
+  with_files(example, () => { expect dawn("--csv groups") == printed(expected) })
 }
 
 test "the confusions and the stretches" with scenarios {
@@ -97,42 +207,20 @@ test "the confusions and the stretches" with scenarios {
     91,105,1,aircraft missed by ann
     74,80.1,1,blackcap (ann) or garden warbler (ben)
     """
-  with_example(() => {
-    expect run_command("sounds.txt ann.csv ben.csv --csv confusions") == printed(confusions)
-    expect run_command("sounds.txt ann.csv ben.csv --csv stretches") == printed(stretches)
+  with_files(example, () => {
+    expect dawn("--csv confusions") == printed(confusions)
+    expect dawn("--csv stretches") == printed(stretches)
   })
 }
 
 test "a stretch gives each kind of reason" with scenarios {
   header = "start,end,low,high,source\n"
-  with_example(() => {
+  with_files(example, () => {
     write_file("a", "{header}1,2,1,2,wood pigeon\n1,2,5,9,wren\n3,4,5,9,robin\n")
     write_file("b", "{header}1,2,1,9,bird\n3.9,5,5,9,robin\n5,6,5,9,wren\n6,7,5,9,wren\n")
     why = "wood pigeon (a) kept apart from another sound, timing of robin, wren missed by a x2"
     expect run_command("sounds.txt a b --csv stretches")
       == printed("start,end,doubts,why\n0,8,4,\"{why}\"")
-  })
-}
-
-const small_tree = """
-  bird
-    thrush
-      blackbird
-      song thrush
-    warbler
-      blackcap
-    robin
-    wren
-    wood pigeon
-  traffic
-  """
-
-fn with_labels(ann_rows: [Str], ben_rows: [Str], scene: fn()) {
-  with_example(() => {
-    write_file("sounds.txt", small_tree)
-    write_file("ann.csv", "start,end,low,high,source\n" + ann_rows.join("\n"))
-    write_file("ben.csv", "start,end,low,high,source\n" + ben_rows.join("\n"))
-    scene()
   })
 }
 
@@ -142,14 +230,17 @@ test "the default tolerance is a quarter of a second" with scenarios {
     1,3,1,2,wren,1,
     11,13,1,2,wren,2,timing
     """
-  with_labels(["1,3,1,2,wren", "11,13,1,2,wren"], ["1,3.25,1,2,wren", "11,13.251,1,2,wren"], () => {
-    expect run_command("sounds.txt ann.csv ben.csv --csv agreed") == printed(expected)
+  ann_rows = ["1,3,1,2,wren", "11,13,1,2,wren"]
+  ben_rows = ["1,3.25,1,2,wren", "11,13.251,1,2,wren"]
+  with_files(files_of(ann_rows, ben_rows), () => {
+    expect dawn("--csv agreed") == printed(expected)
   })
 }
 
 test "the report rounds pitch, and gives all of a listener's names for a sound" with scenarios {
-  with_labels(["0,4,100.5,200.5,wren", "0,3,100.5,200.5,robin"], ["0,4,0,300,thrush"], () => {
-    shown = run_command("sounds.txt ann.csv ben.csv").stdout
+  ann_rows = ["0,4,100.5,200.5,wren", "0,3,100.5,200.5,robin"]
+  with_files(files_of(ann_rows, ["0,4,0,300,thrush"]), () => {
+    shown = dawn().stdout
     expect shown.contains("0:04.00  101-201  bird")
     expect shown.ends_with("0:05.00  robin/wren (ann) or thrush (ben)\n")
   })
@@ -166,8 +257,8 @@ test "a song stays with its own bout, and the long label over it is missed" with
     1,ben,2,0,10,3500,9000,wren,grouping
     2,ben,3,7,30,2000,8000,bird,missed
     """
-  with_labels(ann_rows, ben_rows, () => {
-    expect run_command("sounds.txt ann.csv ben.csv --csv groups") == printed(expected)
+  with_files(files_of(ann_rows, ben_rows), () => {
+    expect dawn("--csv groups") == printed(expected)
     expect run_command("sounds.txt ben.csv ann.csv --csv stretches")
       == printed("start,end,doubts,why\n6,31,1,bird missed by ann")
   })
@@ -180,8 +271,8 @@ test "a long label doesn't join a song that both listeners named" with scenarios
     start,end,low,high,source,group,differences
     8,10,3500,9000,wren,2,
     """
-  with_labels(ann_rows, ben_rows, () => {
-    expect run_command("sounds.txt ann.csv ben.csv --csv agreed") == printed(expected)
+  with_files(files_of(ann_rows, ben_rows), () => {
+    expect dawn("--csv agreed") == printed(expected)
   })
 }
 
@@ -199,8 +290,8 @@ test "a short, vague bout doesn't take the first song of a long one" with scenar
     0,8,1500,7000,thrush,1,"specificity, grouping"
     5,40,1500,7000,blackbird,2,grouping
     """
-  with_labels(ann_rows, ben_rows, () => {
-    expect run_command("sounds.txt ann.csv ben.csv --csv agreed") == printed(expected)
+  with_files(files_of(ann_rows, ben_rows), () => {
+    expect dawn("--csv agreed") == printed(expected)
   })
 }
 
@@ -219,8 +310,8 @@ test "a long label still gathers the songs that have no namesake" with scenarios
     2,ben,3,14,16,3500,9000,wren,grouping
     2,ben,4,18,20,3500,9000,wren,grouping
     """
-  with_labels(ann_rows, ben_rows, () => {
-    expect run_command("sounds.txt ann.csv ben.csv --csv groups") == printed(expected)
+  with_files(files_of(ann_rows, ben_rows), () => {
+    expect dawn("--csv groups") == printed(expected)
   })
 }
 
@@ -231,8 +322,8 @@ test "a long label isn't paired with a bout that has its own chirps" with scenar
     start,end,low,high,source,group,differences
     10,20,3500,9000,wren,2,grouping
     """
-  with_labels(ann_rows, ben_rows, () => {
-    expect run_command("sounds.txt ann.csv ben.csv --csv agreed") == printed(expected)
+  with_files(files_of(ann_rows, ben_rows), () => {
+    expect dawn("--csv agreed") == printed(expected)
   })
 }
 
@@ -247,8 +338,8 @@ test "a label of exactly three times the length still competes" with scenarios {
     8,10,3500,9000,bird,1,"specificity, grouping, timing"
     108,110,3500,9000,wren,3,
     """
-  with_labels(ann_rows, ben_rows, () => {
-    expect run_command("sounds.txt ann.csv ben.csv --csv agreed") == printed(expected)
+  with_files(files_of(ann_rows, ben_rows), () => {
+    expect dawn("--csv agreed") == printed(expected)
   })
 }
 
@@ -261,8 +352,8 @@ test "a same-name overlap that isn't solid doesn't keep a song from a long label
     2,ann,2,8,10,3500,9000,wren,"specificity, timing"
     2,ben,3,7,30,2000,8000,bird,"specificity, timing"
     """
-  with_labels(ann_rows, ben_rows, () => {
-    expect run_command("sounds.txt ann.csv ben.csv --csv groups") == printed(expected)
+  with_files(files_of(ann_rows, ben_rows), () => {
+    expect dawn("--csv groups") == printed(expected)
   })
 }
 
@@ -279,8 +370,8 @@ test "two birds' songs that coincide each join their own bout" with scenarios {
     0,20,3500,9000,wren,1,grouping
     4,24,1500,7000,blackbird,2,grouping
     """
-  with_labels(ann_rows, ben_rows, () => {
-    expect run_command("sounds.txt ann.csv ben.csv --csv agreed") == printed(expected)
+  with_files(files_of(ann_rows, ben_rows), () => {
+    expect dawn("--csv agreed") == printed(expected)
   })
 }
 
@@ -300,7 +391,7 @@ test "one namesake stops an early confusion, and songs with none are still confu
     4,24,1500,7000,thrush,2,"specificity, grouping"
     110,112,3500,9000,bird,4,confusion
     """
-  with_labels(ann_rows, ben_rows, () => {
+  with_files(files_of(ann_rows, ben_rows), () => {
     expect run_command("sounds.txt ben.csv ann.csv --csv agreed") == printed(expected)
   })
 }
@@ -314,8 +405,8 @@ test "two coos five minutes apart aren't confused with the traffic over them" wi
     99,103,1,wood pigeon missed by ben
     399,403,1,wood pigeon missed by ben
     """
-  with_labels(ann_rows, ben_rows, () => {
-    expect run_command("sounds.txt ann.csv ben.csv --csv stretches") == printed(expected)
+  with_files(files_of(ann_rows, ben_rows), () => {
+    expect dawn("--csv stretches") == printed(expected)
   })
 }
 
@@ -336,8 +427,8 @@ test "a gap of 30 seconds covers a label, and a longer one doesn't" with scenari
     3,ann,4,210,212,300,800,wood pigeon,missed
     4,ann,5,242.01,244,300,800,wood pigeon,missed
     """
-  with_labels(ann_rows, ben_rows, () => {
-    expect run_command("sounds.txt ann.csv ben.csv --csv groups") == printed(expected)
+  with_files(files_of(ann_rows, ben_rows), () => {
+    expect dawn("--csv groups") == printed(expected)
   })
 }
 
@@ -356,9 +447,8 @@ test "a long gap is a difference in timing, whatever the tolerance" with scenari
     1000,1034,1500,7000,blackbird,2,grouping
     1100,1135,1500,7000,blackbird,3,"grouping, timing"
     """
-  with_labels(ann_rows, ben_rows, () => {
-    expect run_command("sounds.txt ann.csv ben.csv --csv agreed --tolerance 60s")
-      == printed(expected)
+  with_files(files_of(ann_rows, ben_rows), () => {
+    expect dawn("--csv agreed --tolerance 60s") == printed(expected)
   })
 }
 
@@ -376,8 +466,8 @@ test "a group is heard again if its long gaps leave less than half of it shared"
     0,601,1,timing of bird/robin/wren
     1199,1301,1,timing of blackbird
     """
-  with_labels(ann_rows, ben_rows, () => {
-    expect run_command("sounds.txt ann.csv ben.csv --csv stretches") == printed(expected)
+  with_files(files_of(ann_rows, ben_rows), () => {
+    expect dawn("--csv stretches") == printed(expected)
   })
 }
 
@@ -390,8 +480,8 @@ test "a group is heard again if it shares less than half of the narrower pitch r
     9,15,1,pitch of bird/blackcap
     49,55,1,pitch of bird/blackcap
     """
-  with_labels(ann_rows, ben_rows, () => {
-    expect run_command("sounds.txt ann.csv ben.csv --csv stretches") == printed(expected)
+  with_files(files_of(ann_rows, ben_rows), () => {
+    expect dawn("--csv stretches") == printed(expected)
   })
 }
 
@@ -423,34 +513,7 @@ test "the report counts a difference in pitch, and gives it as the reason before
       start      end  why
     0:09.00  0:21.00  pitch of bird/blackcap
     """
-  with_labels(ann_rows, ben_rows, () => {
-    expect run_command("sounds.txt ann.csv ben.csv") == printed(expected)
-  })
-}
-
-// Six groups, of which four are worth hearing again.
-fn with_doubts(scene: fn()) {
-  with_example(() => {
-    ann_labels = """
-      start,end,low,high,source
-      2,6.1,3500,9000,wren
-      21,24,1500,7000,blackbird
-      47,51,2000,6500,blackcap
-      48,52.5,300,800,wood pigeon
-      75,79,2000,6500,blackcap
-      """
-    ben_labels = """
-      start,end,low,high,source
-      2.1,6,3600,8800,wren
-      21.1,24.1,1500,7500,thrush
-      47.1,51.2,1800,6500,garden warbler
-      75.2,79.1,1800,6000,garden warbler
-      92,104,50,900,aircraft
-      """
-    write_file("ann.csv", ann_labels)
-    write_file("ben.csv", ben_labels)
-    scene()
-  })
+  with_files(files_of(ann_rows, ben_rows), () => { expect dawn() == printed(expected) })
 }
 
 test "the sheet has a row for each label of each doubt" with scenarios {
@@ -463,9 +526,7 @@ test "the sheet has a row for each label of each doubt" with scenarios {
     5,ben,75.2,79.1,1800,6000,garden warbler,blackcap (ann) or garden warbler (ben),
     6,ben,92,104,50,900,aircraft,aircraft missed by ann,
     """
-  with_doubts(() => {
-    expect run_command("sounds.txt ann.csv ben.csv --csv doubts") == printed(expected)
-  })
+  with_files(four_doubts, () => { expect dawn("--csv doubts") == printed(expected) })
 }
 
 test "a sheet is read however it was edited, and printed filled in" with scenarios {
@@ -488,14 +549,11 @@ test "a sheet is read however it was edited, and printed filled in" with scenari
     5,ben,75.2,79.1,1800,6000,garden warbler,blackcap (ann) or garden warbler (ben),
     6,ben,92,104,50,900,aircraft,aircraft missed by ann,no
     """
-  with_doubts(() => {
+  with_files(four_doubts, () => {
     write_file("heard.csv", each(sheet, expected))
-    expect run_command("sounds.txt ann.csv ben.csv --verdicts heard.csv --csv doubts")
-      == printed(expected)
+    expect dawn("--verdicts heard.csv --csv doubts") == printed(expected)
   })
 }
-
-const sheet_header = "listener,start,end,low,high,source,verdict\n"
 
 test "a verdict survives a new tolerance, and covers a label that's written twice" with scenarios {
   expected = """
@@ -504,11 +562,11 @@ test "a verdict survives a new tolerance, and covers a label that's written twic
     1,ann,1,1.2,1,2,wren,timing of wren,no
     1,ben,1,2,1,2,wren,timing of wren,
     """
-  with_labels(["1,1.2,1,2,wren", "1,1.2,1,2,wren"], ["1,2,1,2,wren"], () => {
+  with_files(files_of(["1,1.2,1,2,wren", "1,1.2,1,2,wren"], ["1,2,1,2,wren"]), () => {
     write_file("heard.csv", "{sheet_header}ann,1,1.2,1,2,wren,no")
-    command = "sounds.txt ann.csv ben.csv --verdicts heard.csv --csv doubts"
-    expect run_command(command) == printed(expected)
-    expect run_command("{command} --tolerance 1s") == printed(expected.replace("timing", "check"))
+    options = "--verdicts heard.csv --csv doubts"
+    expect dawn(options) == printed(expected)
+    expect dawn("{options} --tolerance 1s") == printed(expected.replace("timing", "check"))
   })
 }
 
@@ -551,25 +609,24 @@ test "the report counts the settled doubts, and lists only the open ones" with s
     0:47.00  0:53.50  wood pigeon missed by ben
     1:14.00  1:20.10  blackcap (ann) or garden warbler (ben)
     """
-  with_doubts(() => {
+  with_files(four_doubts, () => {
     write_file("heard.csv", sheet)
-    expect run_command("sounds.txt ann.csv ben.csv --verdicts heard.csv") == printed(expected)
+    expect dawn("--verdicts heard.csv") == printed(expected)
   })
 }
 
 test "a verdict on a sound that was agreed opens a doubt, and another settles it" with scenarios {
-  command = "sounds.txt ann.csv ben.csv --verdicts heard.csv"
-  with_labels(["1,2,1,2,wren"], ["1,2,1,2,wren"], () => {
+  options = "--verdicts heard.csv"
+  with_files(files_of(["1,2,1,2,wren"], ["1,2,1,2,wren"]), () => {
     write_file("heard.csv", sheet_header)
-    expect run_command(command).stdout.ends_with("again (doubts settled: 0 of 0)\nnone\n")
+    expect dawn(options).stdout.ends_with("again (doubts settled: 0 of 0)\nnone\n")
 
     write_file("heard.csv", "{sheet_header}ben,1,2,1,2,wren,no")
-    expect run_command(command).stdout.contains("again (doubts settled: 0 of 1)\n")
-    expect run_command("{command} --csv stretches")
-      == printed("start,end,doubts,why\n0,3,1,check of wren")
+    expect dawn(options).stdout.contains("again (doubts settled: 0 of 1)\n")
+    expect dawn("{options} --csv stretches") == printed("start,end,doubts,why\n0,3,1,check of wren")
 
     write_file("heard.csv", "{sheet_header}ben,1,2,1,2,wren,no\nann,1,2,1,2,wren,no")
-    expect run_command(command).stdout.ends_with("again (doubts settled: 1 of 1)\nnone\n")
+    expect dawn(options).stdout.ends_with("again (doubts settled: 1 of 1)\nnone\n")
   })
 }
 
@@ -579,8 +636,8 @@ test "without verdicts, the final labels are the agreed ones that aren't in doub
     2.1,6,3600,8800,wren,1,agreed
     21.1,24,1500,7000,thrush,2,agreed
     """
-  with_doubts(() => {
-    expect run_command("sounds.txt ann.csv ben.csv --csv final")
+  with_files(four_doubts, () => {
+    expect dawn("--csv final")
       == CommandResult { stdout: "{expected}\n", stderr: "open doubts: 4\n" }
   })
 }
@@ -604,7 +661,7 @@ test "a full sheet gives the same final labels, whichever file comes first" with
     75.2,79.1,1800,6000,garden warbler,5,verdict
     """
   files = each("ann.csv ben.csv", "ben.csv ann.csv")
-  with_doubts(() => {
+  with_files(four_doubts, () => {
     write_file("heard.csv", sheet)
     expect run_command("sounds.txt {files} --verdicts heard.csv --csv final") == printed(expected)
 
@@ -652,10 +709,9 @@ test "kept labels of one name give one final label if they overlap solidly" with
     140,142,3500,9000,wren,5,verdict
     144,146,3500,9000,wren,5,verdict
     """
-  with_labels(ann_rows, ben_rows, () => {
-    write_file("sounds.txt", sounds)
+  with_files(files_of(ann_rows, ben_rows, outline: example.outline), () => {
     write_file("heard.csv", sheet)
-    expect run_command("sounds.txt ann.csv ben.csv --verdicts heard.csv --csv final")
+    expect dawn("--verdicts heard.csv --csv final")
       == CommandResult { stdout: "{expected}\n", stderr: "open doubts: 1\n" }
   })
 }
@@ -696,10 +752,9 @@ test "kept labels stand too if the one label of their name doesn't overlap them"
     440,442,2000,6000,wren,3,verdict
     442,444,2000,6000,wren,3,verdict
     """
-  with_labels(ann_rows, ben_rows, () => {
+  with_files(files_of(ann_rows, ben_rows), () => {
     write_file("heard.csv", sheet)
-    expect run_command("sounds.txt ann.csv ben.csv --verdicts heard.csv --csv final")
-      == printed(expected)
+    expect dawn("--verdicts heard.csv --csv final") == printed(expected)
   })
 }
 
@@ -716,59 +771,17 @@ test "the round in README.md, from the sheet to final labels" with scenarios {
     48,52.5,300,800,wood pigeon,6,verdict
     75.2,79.1,1800,6000,garden warbler,7,verdict
     """
-  command = "sounds.txt ann.csv ben.csv --verdicts heard.csv"
-  with_example(() => {
-    write_file("heard.csv", run_command("sounds.txt ann.csv ben.csv --csv doubts").stdout)
-    expect run_command(command).stdout
+  options = "--verdicts heard.csv"
+  with_files(example, () => {
+    write_file("heard.csv", dawn("--csv doubts").stdout)
+    expect dawn(options).stdout
       == example_report.replace("hear again", "hear again (doubts settled: 0 of 4)")
 
     write_file("heard.csv", example_sheet)
-    expect run_command(command).stdout.contains("hear again (doubts settled: 3 of 4)\n")
-    expect run_command("{command} --csv doubts") == CommandResult { stdout: example_sheet }
-    expect run_command("{command} --csv final")
+    expect dawn(options).stdout.contains("hear again (doubts settled: 3 of 4)\n")
+    expect dawn("{options} --csv doubts") == CommandResult { stdout: example_sheet }
+    expect dawn("{options} --csv final")
       == CommandResult { stdout: "{expected}\n", stderr: "open doubts: 1\n" }
-  })
-}
-
-// Six groups. Two agree on a warbler, one only on "bird" and one only on "noise".
-fn with_warblers(scene: fn()) {
-  categories = """
-    bird
-      thrush
-        blackbird
-        song thrush
-      warbler
-        blackcap
-        garden warbler
-      robin
-      wren
-      wood pigeon
-    noise
-      traffic
-      aircraft
-    """
-  ann_labels = """
-    start,end,low,high,source
-    2,6,3500,9000,wren
-    47,51,2000,6500,blackcap
-    100,110,2000,6500,blackcap
-    150,153,2000,6500,blackcap
-    200,212,50,900,traffic
-    250,254,300,800,wood pigeon
-    """
-  ben_labels = """
-    start,end,low,high,source
-    2.1,6,3600,8800,wren
-    47.1,51.2,1800,6500,garden warbler
-    100,103,2000,6000,blackcap
-    150,153,2200,7000,robin
-    201,212,50,800,aircraft
-    """
-  with_example(() => {
-    write_file("sounds.txt", categories)
-    write_file("ann.csv", ann_labels)
-    write_file("ben.csv", ben_labels)
-    scene()
   })
 }
 
@@ -782,9 +795,7 @@ test "a group that agrees on an accepted name, or a kind of it, leaves the sheet
     5,ben,201,212,50,800,aircraft,traffic (ann) or aircraft (ben),
     6,ann,250,254,300,800,wood pigeon,wood pigeon missed by ben,
     """
-  with_warblers(() => {
-    expect run_command("sounds.txt ann.csv ben.csv {options}") == printed(expected)
-  })
+  with_files(warblers, () => { expect dawn(options) == printed(expected) })
 }
 
 test "an accepted group's agreed label is final, under its own name" with scenarios {
@@ -795,9 +806,8 @@ test "an accepted group's agreed label is final, under its own name" with scenar
     47.1,51,2000,6500,warbler,2,agreed
     100,103,2000,6000,blackcap,3,agreed
     """
-  with_warblers(() => {
-    expect run_command("sounds.txt ann.csv ben.csv {options}")
-      == CommandResult { stdout: "{expected}\n", stderr: "open doubts: 3\n" }
+  with_files(warblers, () => {
+    expect dawn(options) == CommandResult { stdout: "{expected}\n", stderr: "open doubts: 3\n" }
   })
 }
 
@@ -809,9 +819,7 @@ test "accepted names may repeat in any case, and their groups leave the stretche
     249,255,1,wood pigeon missed by ben
     149,154,1,blackcap (ann) or robin (ben)
     """
-  with_warblers(() => {
-    expect run_command("sounds.txt ann.csv ben.csv {options}") == printed(expected)
-  })
+  with_files(warblers, () => { expect dawn(options) == printed(expected) })
 }
 
 test "an accepted group keeps its differences in the agreed table" with scenarios {
@@ -824,9 +832,7 @@ test "an accepted group keeps its differences in the agreed table" with scenario
     150,153,2200,6500,bird,4,confusion
     201,212,50,800,noise,5,"confusion, timing"
     """
-  with_warblers(() => {
-    expect run_command("sounds.txt ann.csv ben.csv {options}") == printed(expected)
-  })
+  with_files(warblers, () => { expect dawn(options) == printed(expected) })
 }
 
 test "a verdict makes an accepted group a doubt again, with its usual reason" with scenarios {
@@ -843,9 +849,9 @@ test "a verdict makes an accepted group a doubt again, with its usual reason" wi
     4,ben,150,153,2200,7000,robin,blackcap (ann) or robin (ben),
     6,ann,250,254,300,800,wood pigeon,wood pigeon missed by ben,
     """
-  with_warblers(() => {
+  with_files(warblers, () => {
     write_file("heard.csv", sheet)
-    expect run_command("sounds.txt ann.csv ben.csv {options}") == printed(expected)
+    expect dawn(options) == printed(expected)
   })
 }
 
@@ -863,10 +869,9 @@ test "verdicts that settle an accepted group give its final labels" with scenari
     100,103,2000,6000,blackcap,3,agreed
     201,212,50,800,noise,5,agreed
     """
-  with_warblers(() => {
+  with_files(warblers, () => {
     write_file("heard.csv", sheet)
-    expect run_command("sounds.txt ann.csv ben.csv {options}")
-      == CommandResult { stdout: "{expected}\n", stderr: "open doubts: 2\n" }
+    expect dawn(options) == CommandResult { stdout: "{expected}\n", stderr: "open doubts: 2\n" }
   })
 }
 
@@ -908,16 +913,16 @@ test "the report counts an accepted group as a doubt only if it has a verdict" w
     4:09.00  4:15.00  wood pigeon missed by ben
     2:29.00  2:34.00  blackcap (ann) or robin (ben)
     """
-  with_warblers(() => {
+  with_files(warblers, () => {
     write_file("heard.csv", sheet)
-    expect run_command("sounds.txt ann.csv ben.csv {options}") == printed(expected)
+    expect dawn(options) == printed(expected)
   })
 }
 
 test "accepting a name that isn't in the tree is a bad option" with scenarios {
   options = "--accept warbler --accept dodo --csv final"
   files = each("ann.csv ben.csv", "ann.csv missing.csv")
-  with_warblers(() => {
+  with_files(warblers, () => {
     expect run_command("sounds.txt {files} {options}")
       == CommandResult { exit_code: 2, stderr: "dawn: --accept: \"dodo\" isn't in the tree\n" }
   })
@@ -932,31 +937,14 @@ test "an accepted name doesn't take a lone sound, or one that differs in pitch" 
     19,25,1,pitch of warbler/blackcap
     29,35,1,blackcap missed by ben
     """
-  command = "sounds.txt ann.csv ben.csv --accept warbler"
-  with_labels(ann_rows, ben_rows, () => {
-    expect run_command("{command} --csv stretches") == printed(expected)
-    expect run_command("{command} --csv final") == CommandResult {
+  options = "--accept warbler"
+  with_files(files_of(ann_rows, ben_rows), () => {
+    expect dawn("{options} --csv stretches") == printed(expected)
+    expect dawn("{options} --csv final") == CommandResult {
       stdout: "start,end,low,high,source,group,basis\n",
       stderr: "open doubts: 3\n",
     }
   })
-}
-
-// Four groups with several names. Only in the first two did both listeners write the same one.
-fn with_hidden_birds(scene: fn()) {
-  ann_rows = [
-    "0,4,2000,6000,wren", "0,8,2000,6000,bird", "100,140,2000,6000,bird", "110,112,2000,6000,wren",
-    "200,204,2000,6000,blackbird", "300,320,2000,6000,thrush",
-  ]
-  ben_rows = [
-    "0,4,2000,6000,wren",
-    "100,140,2000,6000,bird",
-    "130,132,2000,6000,robin",
-    "200,204,2000,6000,thrush",
-    "300,308,2000,6000,blackbird",
-    "312,320,2000,6000,song thrush",
-  ]
-  with_labels(ann_rows, ben_rows, scene)
 }
 
 test "a name that both listeners wrote is heard again if its group has another" with scenarios {
@@ -970,9 +958,7 @@ test "a name that both listeners wrote is heard again if its group has another" 
     2,ben,100,140,2000,6000,bird,names of bird/robin/wren,
     2,ben,130,132,2000,6000,robin,names of bird/robin/wren,
     """
-  with_hidden_birds(() => {
-    expect run_command("sounds.txt ann.csv ben.csv --csv doubts") == printed(expected)
-  })
+  with_files(hidden_birds, () => { expect dawn("--csv doubts") == printed(expected) })
 }
 
 test "a group that may hide a second bird isn't final until it's settled" with scenarios {
@@ -989,9 +975,9 @@ test "a group that may hide a second bird isn't final until it's settled" with s
     200,204,2000,6000,thrush,3,agreed
     300,320,2000,6000,thrush,4,agreed
     """
-  with_hidden_birds(() => {
+  with_files(hidden_birds, () => {
     write_file("heard.csv", sheet)
-    expect run_command("sounds.txt ann.csv ben.csv --verdicts heard.csv --csv final")
+    expect dawn("--verdicts heard.csv --csv final")
       == CommandResult { stdout: "{expected}\n", stderr: "open doubts: 1\n" }
   })
 }
@@ -1008,15 +994,13 @@ test "timing is the reason before names, and only the agreed name can be accepte
     99,111,1,timing of bird/wren
     9,19,1,names of bird/wren
     """
-  with_labels(ann_rows, ben_rows, () => {
-    expect run_command("sounds.txt ann.csv ben.csv {options}") == printed(expected)
-  })
+  with_files(files_of(ann_rows, ben_rows), () => { expect dawn(options) == printed(expected) })
 }
 
 test "a mistake in a sheet is reported with its line, and nothing is printed" with scenarios {
-  command = "sounds.txt ann.csv ben.csv --verdicts heard.csv"
-  with_doubts(() => {
-    expect run_command(command)
+  options = "--verdicts heard.csv"
+  with_files(four_doubts, () => {
+    expect dawn(options)
       == CommandResult { exit_code: 2, stderr: "dawn: \"heard.csv\": no such file or folder\n" }
 
     write_file(
@@ -1027,7 +1011,7 @@ test "a mistake in a sheet is reported with its line, and nothing is printed" wi
         ann,47,51,2000,6500,blackcap,garden warbler
         """,
     )
-    expect run_command("{command} --csv stretches") == CommandResult {
+    expect dawn("{options} --csv stretches") == CommandResult {
       exit_code: 1,
       stderr: "dawn: heard.csv:4: line 2 gives this label a different verdict\n",
     }
@@ -1036,12 +1020,12 @@ test "a mistake in a sheet is reported with its line, and nothing is printed" wi
       "heard.csv",
       "{sheet_header}ann,48,52.5,300,800,wood pigeon,yes\nann,92,104,50,900,aircraft,no",
     )
-    expect run_command("{command} --csv final") == CommandResult {
+    expect dawn("{options} --csv final") == CommandResult {
       exit_code: 1,
       stderr: "dawn: heard.csv:3: ann has no label with these numbers and this source\n",
     }
 
-    expect run_command("sounds.txt ann.csv ben.csv --verdicts ann.csv") == CommandResult {
+    expect dawn("--verdicts ann.csv") == CommandResult {
       exit_code: 1,
       stderr: "dawn: ann.csv:1: the header has no \"listener\" column\n",
     }
@@ -1049,7 +1033,7 @@ test "a mistake in a sheet is reported with its line, and nothing is printed" wi
 }
 
 test "a mistake is reported with its place, and nothing is printed" with scenarios {
-  with_example(() => {
+  with_files(example, () => {
     write_file("cy.csv", "start,end,low,high,source\n1,2,3,4,dodo\n")
     write_file("twice.txt", "bird\n  bird\n")
     expect run_command("sounds.txt ann.csv cy.csv") == CommandResult {
@@ -1065,20 +1049,19 @@ test "a mistake is reported with its place, and nothing is printed" with scenari
     expect run_command("sounds.txt x ben.csv")
       == CommandResult { exit_code: 2, stderr: "dawn: \"x\": no such file or folder\n" }
     expect run_command("sounds.txt ann.csv").exit_code == 2
-    expect run_command("sounds.txt ann.csv ben.csv --tolerance=-1s").exit_code == 2
+    expect dawn("--tolerance=-1s").exit_code == 2
   })
 }
 
 test "a stray space in the tree is refused" with scenarios {
   message = "the indent doesn't line up with a category above, and isn't one step deeper"
-  with_labels(["0,4,2000,6000,wren"], ["0,4,2000,6000,robin"], () => {
-    write_file("sounds.txt", "bird\n  robin\n   wren\n  thrush\n")
-    expect run_command("sounds.txt ann.csv ben.csv --csv final")
+  outline = "bird\n  robin\n   wren\n  thrush\n"
+  with_files(files_of(["0,4,2000,6000,wren"], ["0,4,2000,6000,robin"], outline), () => {
+    expect dawn("--csv final")
       == CommandResult { exit_code: 1, stderr: "dawn: sounds.txt:3: {message}\n" }
   })
 }
 
-const three_songs = ["0,4,2000,6000,wren", "10,14,2000,6000,robin", "20,24,2000,6000,wren"]
 const stray_quote = "a cell runs over a line and may hold another row, so look for a stray quote"
 
 test "ditto marks that would swallow a label are refused" with scenarios {
@@ -1088,9 +1071,8 @@ test "ditto marks that would swallow a label are refused" with scenarios {
     10,14,2000,6000,robin,"
     20,24,2000,6000,wren,"
     """
-  with_labels([], three_songs, () => {
-    write_file("ann.csv", ann_labels)
-    expect run_command("sounds.txt ann.csv ben.csv --csv final")
+  with_files(Files { ann: ann_labels, ben: labels_file(three_songs) }, () => {
+    expect dawn("--csv final")
       == CommandResult { exit_code: 1, stderr: "dawn: ann.csv:3: {stray_quote}\n" }
   })
 }
@@ -1101,9 +1083,9 @@ test "ditto marks in a sheet are refused, even beside a blank verdict" with scen
     ann,0,4,2000,6000,wren,,"
     ben,0,4,2000,6000,wren,no,"
     """
-  with_labels(three_songs, three_songs, () => {
+  with_files(files_of(three_songs, three_songs), () => {
     write_file("heard.csv", sheet)
-    expect run_command("sounds.txt ann.csv ben.csv --verdicts heard.csv --csv final")
+    expect dawn("--verdicts heard.csv --csv final")
       == CommandResult { exit_code: 1, stderr: "dawn: heard.csv:2: {stray_quote}\n" }
   })
 }
@@ -1122,30 +1104,26 @@ test "a note may have two lines or many commas, and a tree may have any step" wi
     10,14,2000,6000,robin,2,agreed
     20,24,2000,6000,wren,3,agreed
     """
-  with_labels([], three_songs, () => {
-    write_file(
-      "sounds.txt",
-      "bird\n   thrush\n      blackbird\n # small birds\n   robin\n   wren\n",
-    )
-    write_file("ann.csv", ann_labels)
-    expect run_command("sounds.txt ann.csv ben.csv --csv final") == printed(expected)
+  outline = "bird\n   thrush\n      blackbird\n # small birds\n   robin\n   wren\n"
+  with_files(Files { outline, ann: ann_labels, ben: labels_file(three_songs) }, () => {
+    expect dawn("--csv final") == printed(expected)
   })
 }
 
 test "a second sheet is a bad option" with scenarios {
   options = "--verdicts monday.csv --verdicts tuesday.csv --csv final"
-  with_labels(three_songs[..2], three_songs[..1], () => {
+  with_files(files_of(three_songs[..2], three_songs[..1]), () => {
     write_file("monday.csv", "{sheet_header}ann,0,4,2000,6000,wren,no\nben,0,4,2000,6000,wren,no")
     write_file("tuesday.csv", "{sheet_header}ann,10,14,2000,6000,robin,yes")
-    outcome = run_command("sounds.txt ann.csv ben.csv {options}")
+    outcome = dawn(options)
     expect outcome.exit_code == 2 and outcome.stdout.is_empty()
     expect outcome.stderr.contains("--verdicts") and outcome.stderr.contains("only be given once")
   })
 }
 
 test "a file's name after -- isn't a second sheet" with scenarios {
-  with_example(() => {
-    write_file("--verdicts", ben)
+  with_files(example, () => {
+    write_file("--verdicts", example.ben)
     write_file("heard.csv", sheet_header)
     expect run_command("--verdicts heard.csv -- sounds.txt ann.csv --verdicts").exit_code == 0
   })
@@ -1163,10 +1141,10 @@ test "no sheet on a command line goes unread, and other options may repeat" (see
   others = ["--top 1", "--top 2", "--tolerance 1s", "--accept wren", "--csv final"]
   given = List.filled_by(rng.below(4), _ => sheets[rng.below(sheets.size)])
   var words = given + List.filled_by(rng.below(5), _ => others[rng.below(others.size)])
-  words.push("sounds.txt ann.csv ben.csv --csv final")
+  words.push("{file_names} --csv final")
   rng.shuffle(edit words)
 
-  with_labels(three_songs[..1], three_songs[..1], () => {
+  with_files(files_of(three_songs[..1], three_songs[..1]), () => {
     write_file("no.csv", "{sheet_header}ann,0,4,2000,6000,wren,no\nben,0,4,2000,6000,wren,no")
     write_file("blank.csv", sheet_header)
     outcome = run_command(words.join(" "))
