@@ -1,13 +1,13 @@
-// These tests run the real main on a simulated machine.
-import random
+// Runs the real main on a simulated machine, for the tests in command/, which has a file for each
+// subject. The samples here are those that several subjects share.
 import server/scenarios { CommandResult, run_command, write_file }
 
 // The tree of categories, and each listener's labels.
-data Files { outline: Text = small_tree, ann: Text, ben: Text }
+pub data Files { outline: Text = small_tree, ann: Text, ben: Text }
 
-const file_names = "sounds.txt ann.csv ben.csv"
+pub const file_names = "sounds.txt ann.csv ben.csv"
 
-fn with_files(given: Files, scene: fn()) {
+pub fn with_files(given: Files, scene: fn()) {
   files = [
     ("sounds.txt", given.outline.bytes),
     ("ann.csv", given.ann.bytes),
@@ -17,17 +17,17 @@ fn with_files(given: Files, scene: fn()) {
 }
 
 // Runs the command on the three files, with Ann's first.
-fn dawn(options: Str = "") -> CommandResult { run_command("{file_names} {options}") }
+pub fn dawn(options: Str = "") -> CommandResult { run_command("{file_names} {options}") }
 
-fn printed(text: Str) -> CommandResult { CommandResult { stdout: "{text}\n" } }
+pub fn printed(text: Str) -> CommandResult { CommandResult { stdout: "{text}\n" } }
 
 fn labels_file(rows: [Str]) -> Text { "start,end,low,high,source\n" + rows.join("\n") }
 
-fn files_of(ann_rows: [Str], ben_rows: [Str], outline: Str = small_tree) -> Files {
+pub fn files_of(ann_rows: [Str], ben_rows: [Str], outline: Str = small_tree) -> Files {
   Files { outline, ann: labels_file(ann_rows), ben: labels_file(ben_rows) }
 }
 
-const sheet_header = "listener,start,end,low,high,source,verdict\n"
+pub const sheet_header = "listener,start,end,low,high,source,verdict\n"
 
 const small_tree = """
   bird
@@ -42,12 +42,12 @@ const small_tree = """
   traffic
   """
 
-const three_songs = ["0,4,2000,6000,wren", "10,14,2000,6000,robin", "20,24,2000,6000,wren"]
+pub const three_songs = ["0,4,2000,6000,wren", "10,14,2000,6000,robin", "20,24,2000,6000,wren"]
 
 const example_tree: Str = embed "../example/sounds.txt"
 const example_ann: Str = embed "../example/ann.csv"
 const example_ben: Str = embed "../example/ben.csv"
-const example = Files { outline: example_tree, ann: example_ann, ben: example_ben }
+pub const example = Files { outline: example_tree, ann: example_ann, ben: example_ben }
 
 // Six groups, of which four are worth hearing again.
 const four_doubts = Files {
@@ -128,90 +128,7 @@ const hidden_birds = Files {
     """,
 }
 
-const example_report: Str = embed "../example/report.txt"
-
-test "the report" with scenarios {
-  with_files(example, () => { expect dawn() == CommandResult { stdout: example_report } })
-}
-
-test "a shortened list says how much it leaves out" with scenarios {
-  with_files(example, () => {
-    shown = dawn("--top 1").stdout
-    expect shown.contains("\nand 1 more, in --csv confusions\n")
-    expect shown.ends_with("missed by ben\nand 2 more, in --csv stretches\n")
-    expect dawn("--top 0").exit_code == 2
-  })
-}
-
-test "a report on no labels says that there's nothing to show" with scenarios {
-  with_files(example, () => {
-    write_file("quiet.csv", "start,end,low,high,source\n")
-    shown = run_command("sounds.txt quiet.csv quiet.csv").stdout
-    expect shown.starts_with("Agreed labels\nnone\n")
-    expect shown.ends_with("Common confusions\nnone\n\nStretches to hear again\nnone\n")
-  })
-}
-
-test "the agreed labels" with scenarios {
-  expected = """
-    start,end,low,high,source,group,differences
-    2.1,6,3600,8800,wren,1,
-    12,14.2,2000,6000,song thrush,2,grouping
-    21.1,24,1500,7000,thrush,3,specificity
-    35.9,38,2000,8000,robin,4,timing
-    47.1,51,2000,6500,warbler,5,confusion
-    75.2,79,2000,6000,warbler,7,confusion
-    """
-  with_files(example, () => {
-    expect dawn("--csv agreed") == printed(expected)
-    expect run_command("sounds.txt ben.csv ann.csv --csv agreed") == printed(expected)
-    expect dawn("--csv agreed --tolerance 0.7s") == printed(expected.replace("timing", ""))
-
-    write_file("agreed.csv", expected)
-    expect run_command("sounds.txt agreed.csv ann.csv").exit_code == 0
-  })
-}
-
-test "the groups have a row for each label" with scenarios {
-  expected = """
-    group,listener,line,start,end,low,high,source,differences
-    1,ann,2,2,6.1,3500,9000,wren,
-    1,ben,2,2.1,6,3600,8800,wren,
-    2,ann,3,12,12.4,2000,6000,song thrush,grouping
-    2,ann,4,12.9,13.3,2000,6000,song thrush,grouping
-    2,ann,5,13.8,14.2,2200,6000,song thrush,grouping
-    2,ben,3,11.9,14.3,1900,6200,song thrush,grouping
-    3,ann,6,21,24,1500,7000,blackbird,specificity
-    3,ben,4,21.1,24.1,1500,7500,thrush,specificity
-    4,ann,7,35.2,38,2000,8000,robin,timing
-    4,ben,5,35.9,38.6,2000,8500,robin,timing
-    5,ann,8,47,51,2000,6500,blackcap,confusion
-    5,ben,6,47.1,51.2,1800,6500,garden warbler,confusion
-    6,ann,9,48,52.5,300,800,wood pigeon,missed
-    7,ann,10,75,79,2000,6500,blackcap,confusion
-    7,ben,7,75.2,79.1,1800,6000,garden warbler,confusion
-    8,ben,8,92,104,50,900,aircraft,missed
-    """
-  with_files(example, () => { expect dawn("--csv groups") == printed(expected) })
-}
-
-test "the confusions and the stretches" with scenarios {
-  confusions = """
-    first,second,difference,sounds
-    blackcap,garden warbler,confusion,2
-    blackbird,thrush,specificity,1
-    """
-  stretches = """
-    start,end,doubts,why
-    46,53.5,2,"blackcap (ann) or garden warbler (ben), wood pigeon missed by ben"
-    91,105,1,aircraft missed by ann
-    74,80.1,1,blackcap (ann) or garden warbler (ben)
-    """
-  with_files(example, () => {
-    expect dawn("--csv confusions") == printed(confusions)
-    expect dawn("--csv stretches") == printed(stretches)
-  })
-}
+pub const example_report: Str = embed "../example/report.txt"
 
 test "a stretch gives each kind of reason" with scenarios {
   header = "start,end,low,high,source\n"
@@ -221,28 +138,6 @@ test "a stretch gives each kind of reason" with scenarios {
     why = "wood pigeon (a) kept apart from another sound, timing of robin, wren missed by a x2"
     expect run_command("sounds.txt a b --csv stretches")
       == printed("start,end,doubts,why\n0,8,4,\"{why}\"")
-  })
-}
-
-test "the default tolerance is a quarter of a second" with scenarios {
-  expected = """
-    start,end,low,high,source,group,differences
-    1,3,1,2,wren,1,
-    11,13,1,2,wren,2,timing
-    """
-  ann_rows = ["1,3,1,2,wren", "11,13,1,2,wren"]
-  ben_rows = ["1,3.25,1,2,wren", "11,13.251,1,2,wren"]
-  with_files(files_of(ann_rows, ben_rows), () => {
-    expect dawn("--csv agreed") == printed(expected)
-  })
-}
-
-test "the report rounds pitch, and gives all of a listener's names for a sound" with scenarios {
-  ann_rows = ["0,4,100.5,200.5,wren", "0,3,100.5,200.5,robin"]
-  with_files(files_of(ann_rows, ["0,4,0,300,thrush"]), () => {
-    shown = dawn().stdout
-    expect shown.contains("0:04.00  101-201  bird")
-    expect shown.ends_with("0:05.00  robin/wren (ann) or thrush (ben)\n")
   })
 }
 
@@ -1107,54 +1002,6 @@ test "a note may have two lines or many commas, and a tree may have any step" wi
   outline = "bird\n   thrush\n      blackbird\n # small birds\n   robin\n   wren\n"
   with_files(Files { outline, ann: ann_labels, ben: labels_file(three_songs) }, () => {
     expect dawn("--csv final") == printed(expected)
-  })
-}
-
-test "a second sheet is a bad option" with scenarios {
-  options = "--verdicts monday.csv --verdicts tuesday.csv --csv final"
-  with_files(files_of(three_songs[..2], three_songs[..1]), () => {
-    write_file("monday.csv", "{sheet_header}ann,0,4,2000,6000,wren,no\nben,0,4,2000,6000,wren,no")
-    write_file("tuesday.csv", "{sheet_header}ann,10,14,2000,6000,robin,yes")
-    outcome = dawn(options)
-    expect outcome.exit_code == 2 and outcome.stdout.is_empty()
-    expect outcome.stderr.contains("--verdicts") and outcome.stderr.contains("only be given once")
-  })
-}
-
-test "a file's name after -- isn't a second sheet" with scenarios {
-  with_files(example, () => {
-    write_file("--verdicts", example.ben)
-    write_file("heard.csv", sheet_header)
-    expect run_command("--verdicts heard.csv -- sounds.txt ann.csv --verdicts").exit_code == 0
-  })
-}
-
-test "no sheet on a command line goes unread, and other options may repeat" (seed: u32)
-    with scenarios {
-  var rng = random.new(seed)
-  sheets = [
-    "--verdicts no.csv",
-    "--verdicts=no.csv",
-    "--verdicts blank.csv",
-    "--verdicts=blank.csv",
-  ]
-  others = ["--top 1", "--top 2", "--tolerance 1s", "--accept wren", "--csv final"]
-  given = List.filled_by(rng.below(4), _ => sheets[rng.below(sheets.size)])
-  var words = given + List.filled_by(rng.below(5), _ => others[rng.below(others.size)])
-  words.push("{file_names} --csv final")
-  rng.shuffle(edit words)
-
-  with_files(files_of(three_songs[..1], three_songs[..1]), () => {
-    write_file("no.csv", "{sheet_header}ann,0,4,2000,6000,wren,no\nben,0,4,2000,6000,wren,no")
-    write_file("blank.csv", sheet_header)
-    outcome = run_command(words.join(" "))
-    if given.size > 1 {
-      expect outcome.exit_code == 2 and outcome.stdout.is_empty()
-      expect outcome.stderr.contains("--verdicts")
-    } else {
-      expect outcome.exit_code == 0
-      expect outcome.stdout.contains("wren") == not given.any(sheet => sheet.ends_with("no.csv"))
-    }
   })
 }
 
