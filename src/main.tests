@@ -50,7 +50,7 @@ const example_ben: Str = embed "../example/ben.csv"
 pub const example = Files { outline: example_tree, ann: example_ann, ben: example_ben }
 
 // Six groups, of which four are worth hearing again.
-const four_doubts = Files {
+pub const four_doubts = Files {
   outline: example.outline,
   ann: """
     start,end,low,high,source
@@ -106,199 +106,7 @@ const warblers = Files {
     """,
 }
 
-// Four groups with several names. Only in the first two did both listeners write the same one.
-const hidden_birds = Files {
-  ann: """
-    start,end,low,high,source
-    0,4,2000,6000,wren
-    0,8,2000,6000,bird
-    100,140,2000,6000,bird
-    110,112,2000,6000,wren
-    200,204,2000,6000,blackbird
-    300,320,2000,6000,thrush
-    """,
-  ben: """
-    start,end,low,high,source
-    0,4,2000,6000,wren
-    100,140,2000,6000,bird
-    130,132,2000,6000,robin
-    200,204,2000,6000,thrush
-    300,308,2000,6000,blackbird
-    312,320,2000,6000,song thrush
-    """,
-}
-
 pub const example_report: Str = embed "../example/report.txt"
-
-test "a stretch gives each kind of reason" with scenarios {
-  header = "start,end,low,high,source\n"
-  with_files(example, () => {
-    write_file("a", "{header}1,2,1,2,wood pigeon\n1,2,5,9,wren\n3,4,5,9,robin\n")
-    write_file("b", "{header}1,2,1,9,bird\n3.9,5,5,9,robin\n5,6,5,9,wren\n6,7,5,9,wren\n")
-    why = "wood pigeon (a) kept apart from another sound, timing of robin, wren missed by a x2"
-    expect run_command("sounds.txt a b --csv stretches")
-      == printed("start,end,doubts,why\n0,8,4,\"{why}\"")
-  })
-}
-
-test "a group is heard again if it shares less than half of the narrower pitch range"
-    with scenarios {
-  ann_rows = ["10,14,300,2050,bird", "30,34,1000,3000,bird", "50,54,1000,2999,bird"]
-  ben_rows = ["10,14,2000,6500,blackcap", "30,34,2000,6500,blackcap", "50,54,2000,6500,blackcap"]
-  expected = """
-    start,end,doubts,why
-    9,15,1,pitch of bird/blackcap
-    49,55,1,pitch of bird/blackcap
-    """
-  with_files(files_of(ann_rows, ben_rows), () => {
-    expect dawn("--csv stretches") == printed(expected)
-  })
-}
-
-test "the report counts a difference in pitch, and gives it as the reason before timing"
-    with scenarios {
-  ann_rows = ["10,14,300,2050,bird"]
-  ben_rows = ["13,20,2000,6500,blackcap"]
-  expected = """
-    Agreed labels
-    group    start      end         Hz  source  differences
-        1  0:13.00  0:14.00  2000-2050  bird    specificity, timing, pitch
-
-    1 group, from 1 label by ann and 1 by ben
-    0  marked alike
-    0  missed by ann
-    0  missed by ben
-    0  kept apart from a sound in another pitch range
-    0  given conflicting names (confusion)
-    1  named more or less specifically (specificity)
-    0  split up differently (grouping)
-    1  started or ended differently (timing)
-    1  marked at different pitches (pitch)
-
-    Common confusions
-    sounds  ann   ben       difference
-         1  bird  blackcap  specificity
-
-    Stretches to hear again
-      start      end  why
-    0:09.00  0:21.00  pitch of bird/blackcap
-    """
-  with_files(files_of(ann_rows, ben_rows), () => { expect dawn() == printed(expected) })
-}
-
-test "the sheet has a row for each label of each doubt" with scenarios {
-  expected = """
-    group,listener,start,end,low,high,source,why,verdict
-    3,ann,47,51,2000,6500,blackcap,blackcap (ann) or garden warbler (ben),
-    3,ben,47.1,51.2,1800,6500,garden warbler,blackcap (ann) or garden warbler (ben),
-    4,ann,48,52.5,300,800,wood pigeon,wood pigeon missed by ben,
-    5,ann,75,79,2000,6500,blackcap,blackcap (ann) or garden warbler (ben),
-    5,ben,75.2,79.1,1800,6000,garden warbler,blackcap (ann) or garden warbler (ben),
-    6,ben,92,104,50,900,aircraft,aircraft missed by ann,
-    """
-  with_files(four_doubts, () => { expect dawn("--csv doubts") == printed(expected) })
-}
-
-test "a sheet is read however it was edited, and printed filled in" with scenarios {
-  sheet = """
-    Verdict;Listener;Source;Start;End;Low;High;Group;Note
-    NO;ben;aircraft;92.0;104.00;50;900;17;wind
-    Song Thrush;ann;blackbird;21;24;1500;7000;;
-    Blackcap;ann;blackcap;47;51;2000;6500;1;
-    yes;ann;blackcap;47;51;2000;6500;1;heard twice
-    ;ben;robin;500;502;2500;9000;9;label since removed
-    """
-  expected = """
-    group,listener,start,end,low,high,source,why,verdict
-    2,ann,21,24,1500,7000,blackbird,check of thrush/blackbird,song thrush
-    2,ben,21.1,24.1,1500,7500,thrush,check of thrush/blackbird,
-    3,ann,47,51,2000,6500,blackcap,blackcap (ann) or garden warbler (ben),yes
-    3,ben,47.1,51.2,1800,6500,garden warbler,blackcap (ann) or garden warbler (ben),
-    4,ann,48,52.5,300,800,wood pigeon,wood pigeon missed by ben,
-    5,ann,75,79,2000,6500,blackcap,blackcap (ann) or garden warbler (ben),
-    5,ben,75.2,79.1,1800,6000,garden warbler,blackcap (ann) or garden warbler (ben),
-    6,ben,92,104,50,900,aircraft,aircraft missed by ann,no
-    """
-  with_files(four_doubts, () => {
-    write_file("heard.csv", each(sheet, expected))
-    expect dawn("--verdicts heard.csv --csv doubts") == printed(expected)
-  })
-}
-
-test "a verdict survives a new tolerance, and covers a label that's written twice" with scenarios {
-  expected = """
-    group,listener,start,end,low,high,source,why,verdict
-    1,ann,1,1.2,1,2,wren,timing of wren,no
-    1,ann,1,1.2,1,2,wren,timing of wren,no
-    1,ben,1,2,1,2,wren,timing of wren,
-    """
-  with_files(files_of(["1,1.2,1,2,wren", "1,1.2,1,2,wren"], ["1,2,1,2,wren"]), () => {
-    write_file("heard.csv", "{sheet_header}ann,1,1.2,1,2,wren,no")
-    options = "--verdicts heard.csv --csv doubts"
-    expect dawn(options) == printed(expected)
-    expect dawn("{options} --tolerance 1s") == printed(expected.replace("timing", "check"))
-  })
-}
-
-test "the report counts the settled doubts, and lists only the open ones" with scenarios {
-  sheet = """
-    group,listener,start,end,low,high,source,why,verdict
-    3,ann,47,51,2000,6500,blackcap,blackcap (ann) or garden warbler (ben),yes
-    3,ben,47.1,51.2,1800,6500,garden warbler,blackcap (ann) or garden warbler (ben),no
-    4,ann,48,52.5,300,800,wood pigeon,wood pigeon missed by ben,
-    5,ann,75,79,2000,6500,blackcap,blackcap (ann) or garden warbler (ben),no
-    5,ben,75.2,79.1,1800,6000,garden warbler,blackcap (ann) or garden warbler (ben),
-    6,ben,92,104,50,900,aircraft,aircraft missed by ann,traffic
-    """
-  expected = """
-    Agreed labels
-    group    start      end         Hz  source   differences
-        1  0:02.10  0:06.00  3600-8800  wren
-        2  0:21.10  0:24.00  1500-7000  thrush   specificity
-        3  0:47.10  0:51.00  2000-6500  warbler  confusion
-        5  1:15.20  1:19.00  2000-6000  warbler  confusion
-
-    6 groups, from 5 labels by ann and 5 by ben
-    1  marked alike
-    1  missed by ann
-    1  missed by ben
-    0  kept apart from a sound in another pitch range
-    2  given conflicting names (confusion)
-    1  named more or less specifically (specificity)
-    0  split up differently (grouping)
-    0  started or ended differently (timing)
-    0  marked at different pitches (pitch)
-
-    Common confusions
-    sounds  ann        ben             difference
-         2  blackcap   garden warbler  confusion
-         1  blackbird  thrush          specificity
-
-    Stretches to hear again (doubts settled: 2 of 4)
-      start      end  why
-    0:47.00  0:53.50  wood pigeon missed by ben
-    1:14.00  1:20.10  blackcap (ann) or garden warbler (ben)
-    """
-  with_files(four_doubts, () => {
-    write_file("heard.csv", sheet)
-    expect dawn("--verdicts heard.csv") == printed(expected)
-  })
-}
-
-test "a verdict on a sound that was agreed opens a doubt, and another settles it" with scenarios {
-  options = "--verdicts heard.csv"
-  with_files(files_of(["1,2,1,2,wren"], ["1,2,1,2,wren"]), () => {
-    write_file("heard.csv", sheet_header)
-    expect dawn(options).stdout.ends_with("again (doubts settled: 0 of 0)\nnone\n")
-
-    write_file("heard.csv", "{sheet_header}ben,1,2,1,2,wren,no")
-    expect dawn(options).stdout.contains("again (doubts settled: 0 of 1)\n")
-    expect dawn("{options} --csv stretches") == printed("start,end,doubts,why\n0,3,1,check of wren")
-
-    write_file("heard.csv", "{sheet_header}ben,1,2,1,2,wren,no\nann,1,2,1,2,wren,no")
-    expect dawn(options).stdout.ends_with("again (doubts settled: 1 of 1)\nnone\n")
-  })
-}
 
 test "without verdicts, the final labels are the agreed ones that aren't in doubt" with scenarios {
   expected = """
@@ -615,56 +423,6 @@ test "an accepted name doesn't take a lone sound, or one that differs in pitch" 
       stderr: "open doubts: 3\n",
     }
   })
-}
-
-test "a name that both listeners wrote is heard again if its group has another" with scenarios {
-  expected = """
-    group,listener,start,end,low,high,source,why,verdict
-    1,ann,0,4,2000,6000,wren,names of bird/wren,
-    1,ann,0,8,2000,6000,bird,names of bird/wren,
-    1,ben,0,4,2000,6000,wren,names of bird/wren,
-    2,ann,100,140,2000,6000,bird,names of bird/robin/wren,
-    2,ann,110,112,2000,6000,wren,names of bird/robin/wren,
-    2,ben,100,140,2000,6000,bird,names of bird/robin/wren,
-    2,ben,130,132,2000,6000,robin,names of bird/robin/wren,
-    """
-  with_files(hidden_birds, () => { expect dawn("--csv doubts") == printed(expected) })
-}
-
-test "a group that may hide a second bird isn't final until it's settled" with scenarios {
-  sheet = """
-    listener,start,end,low,high,source,verdict
-    ann,0,4,2000,6000,wren,yes
-    ann,0,8,2000,6000,bird,robin
-    ben,0,4,2000,6000,wren,yes
-    """
-  expected = """
-    start,end,low,high,source,group,basis
-    0,4,2000,6000,wren,1,verdict
-    0,8,2000,6000,robin,1,verdict
-    200,204,2000,6000,thrush,3,agreed
-    300,320,2000,6000,thrush,4,agreed
-    """
-  with_files(hidden_birds, () => {
-    write_file("heard.csv", sheet)
-    expect dawn("--verdicts heard.csv --csv final")
-      == CommandResult { stdout: "{expected}\n", stderr: "open doubts: 1\n" }
-  })
-}
-
-test "timing is the reason before names, and only the agreed name can be accepted" with scenarios {
-  ann_rows = [
-    "10,14,2000,6000,wren", "10,18,2000,6000,bird", "100,104,2000,6000,wren",
-    "100,110,2000,6000,bird", "200,204,2000,6000,blackbird", "201,203,2000,6000,thrush",
-  ]
-  ben_rows = ["10,14,2000,6000,wren", "100,104,2000,6000,wren", "200,204,2000,6000,blackbird"]
-  options = "--accept thrush --accept wren --csv stretches"
-  expected = """
-    start,end,doubts,why
-    99,111,1,timing of bird/wren
-    9,19,1,names of bird/wren
-    """
-  with_files(files_of(ann_rows, ben_rows), () => { expect dawn(options) == printed(expected) })
 }
 
 test "a mistake in a sheet is reported with its line, and nothing is printed" with scenarios {
