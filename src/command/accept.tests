@@ -199,3 +199,25 @@ test "an accepted name doesn't take a lone sound, or one that differs in pitch" 
     }
   })
 }
+
+test "an accepted confusion that differs in pitch is still heard again, as a confusion"
+    with scenarios {
+  ann_rows = [
+    "0,10,2000,4000,blackcap", "2,6,1000,4000,blackcap", "100,104,2000,6000,blackcap",
+    "200,204,300,2050,blackcap",
+  ]
+  ben_rows = [
+    "0,10,3000,5000,garden warbler",
+    "6,10,3000,6000,garden warbler",
+    "100,104,2000,6000,garden warbler",
+    "200,204,2000,6000,blackcap",
+  ]
+  expected = """
+    start,end,doubts,why
+    0,11,1,blackcap (ann) or garden warbler (ben)
+    199,205,1,pitch of blackcap
+    """
+  with_files(files_of(ann_rows, ben_rows, outline: warblers.outline), () => {
+    expect dawn("--accept warbler --csv stretches") == printed(expected)
+  })
+}

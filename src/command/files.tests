@@ -63,6 +63,20 @@ test "a mistake in a sheet is reported with its line, and nothing is printed" wi
   })
 }
 
+test "a sheet's numbers are checked only in the rows that have a verdict" with scenarios {
+  message = "start is \"1:05\", not a number from 0 to a trillion"
+  sheet = """
+    listener,start,end,low,high,source,verdict
+    nobody,x,y,2000,6000,dodo,
+    ann,1:05,69,2000,6000,wren,yes
+    """
+  with_files(files_of(["65,69,2000,6000,wren"], []), () => {
+    write_file("heard.csv", sheet)
+    expect dawn("--verdicts heard.csv --csv final")
+      == CommandResult { exit_code: 1, stderr: "dawn: heard.csv:3: {message}\n" }
+  })
+}
+
 test "a stray space in the tree is refused" with scenarios {
   message = "the indent doesn't line up with a category above, and isn't one step deeper"
   outline = "bird\n  robin\n   wren\n  thrush\n"
@@ -98,6 +112,18 @@ test "ditto marks in a sheet are refused, even beside a blank verdict" with scen
   })
 }
 
+test "stray quotes are refused even if they share a hidden row among several cells" with scenarios {
+  ann_labels = """
+    start,end,low,high,source,site,wind,note
+    0,4,2000,6000,wren,",","
+    10,14,2000,6000,wren,pond,",faint
+    """
+  with_files(Files { ann: ann_labels, ben: labels_file([]) }, () => {
+    expect dawn("--csv groups")
+      == CommandResult { exit_code: 1, stderr: "dawn: ann.csv:2: {stray_quote}\n" }
+  })
+}
+
 test "a note may have two lines or many commas, and a tree may have any step" with scenarios {
   ann_labels = """
     start,end,low,high,source,notes
@@ -116,4 +142,25 @@ test "a note may have two lines or many commas, and a tree may have any step" wi
   with_files(Files { outline, ann: ann_labels, ben: labels_file(three_songs) }, () => {
     expect dawn("--csv final") == printed(expected)
   })
+}
+
+test "each file has its own separator and columns, and a name may look like a formula"
+    with scenarios {
+  files = Files {
+    outline: "bird\n  wren\n-hum\n",
+    ann: """
+      Source\tStart\tEnd\tLow\tHigh\tlistener\tverdict\tverdict
+      -hum\t1.23456789\t5\t50\t100\tben\tno\tmaybe
+      """,
+    ben: """
+      start|end|low|high|source
+      1.2|5|50|100|'-hum
+      """,
+  }
+
+  expected = """
+    start,end,low,high,source,group,basis
+    "1.234568","5","50","100","'-hum","1","agreed"
+    """
+  with_files(files, () => { expect dawn("--csv final") == printed(expected) })
 }

@@ -129,3 +129,14 @@ test "timing is the reason before names, and only the agreed name can be accepte
     """
   with_files(files_of(ann_rows, ben_rows), () => { expect dawn(options) == printed(expected) })
 }
+
+test "a sound that's kept apart is on the sheet, under the listener who marked it" with scenarios {
+  ann_rows = ["10,14,300,800,wood pigeon", "10,14,3500,9000,wren"]
+  expected = """
+    group,listener,start,end,low,high,source,why,verdict
+    1,ann,10,14,300,800,wood pigeon,wood pigeon (ann) kept apart from another sound,
+    """
+  with_files(files_of(ann_rows, ["10,14,300,9000,bird"]), () => {
+    expect run_command("sounds.txt ben.csv ann.csv --csv doubts") == printed(expected)
+  })
+}

@@ -1,6 +1,8 @@
 // Printing the sheet of doubts, and reading it back with verdicts.
-import server/scenarios { write_file }
-import ../main { dawn, files_of, four_doubts, printed, sheet_header, with_files }
+import server/scenarios { run_command, write_file }
+import ../main {
+  dawn, example, files_of, four_doubts, labels_file, printed, sheet_header, with_files,
+}
 
 test "the sheet has a row for each label of each doubt" with scenarios {
   expected = """
@@ -113,5 +115,28 @@ test "a verdict on a sound that was agreed opens a doubt, and another settles it
 
     write_file("heard.csv", "{sheet_header}ben,1,2,1,2,wren,no\nann,1,2,1,2,wren,no")
     expect dawn(options).stdout.ends_with("again (doubts settled: 1 of 1)\nnone\n")
+  })
+}
+
+test "a sheet calls the listeners first and second if their files have one name" with scenarios {
+  sheet = """
+    listener,start,end,low,high,source,verdict
+    First,0,4,2000,6000,wren,no
+    second,0,4,2000,6000,wren,robin
+    SECOND,10.5,14,2000,6000,wren,yes
+    """
+  expected = """
+    group,listener,start,end,low,high,source,why,verdict
+    1,first,0,4,2000,6000,wren,check of wren,no
+    1,second,0,4,2000,6000,wren,check of wren,robin
+    2,first,10,14,2000,6000,robin,robin (first) or wren (second),
+    2,second,10.5,14,2000,6000,wren,robin (first) or wren (second),yes
+    """
+  with_files(example, () => {
+    write_file("ann/dawn.csv", labels_file(["0,4,2000,6000,wren", "10,14,2000,6000,robin"]))
+    write_file("ben/dawn.csv", labels_file(["0,4,2000,6000,wren", "10.5,14,2000,6000,wren"]))
+    write_file("heard.csv", sheet)
+    expect run_command("sounds.txt ann/dawn.csv ben/dawn.csv --verdicts heard.csv --csv doubts")
+      == printed(expected)
   })
 }

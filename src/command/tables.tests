@@ -1,6 +1,6 @@
 // The tables that need no sheet: agreed, groups, confusions and stretches.
 import server/scenarios { run_command, write_file }
-import ../main { dawn, example, printed, with_files }
+import ../main { dawn, example, files_of, printed, with_files }
 
 test "the agreed labels" with scenarios {
   expected = """
@@ -60,5 +60,37 @@ test "the confusions and the stretches" with scenarios {
   with_files(example, () => {
     expect dawn("--csv confusions") == printed(confusions)
     expect dawn("--csv stretches") == printed(stretches)
+  })
+}
+
+test "the confusions count groups, keep who said which, and put conflicts first" with scenarios {
+  ann_rows = [
+    "0,4,2000,6000,blackbird",
+    "10,14,2000,6000,blackbird",
+    "20,24,2000,6000,blackbird",
+    "30,34,2000,6000,robin",
+    "40,42,2000,6000,blackcap",
+    "43,45,2000,6000,blackcap",
+    "50,54,2000,6000,blackcap",
+    "60,64,2000,6000,garden warbler",
+  ]
+  ben_rows = [
+    "0,4,2000,6000,thrush",
+    "10,14,2000,6000,thrush",
+    "20,24,2000,6000,thrush",
+    "30,34,2000,6000,wren",
+    "40,45,2000,6000,garden warbler",
+    "50,54,2000,6000,garden warbler",
+    "60,64,2000,6000,blackcap",
+  ]
+  expected = """
+    first,second,difference,sounds
+    blackcap,garden warbler,confusion,2
+    garden warbler,blackcap,confusion,1
+    robin,wren,confusion,1
+    blackbird,thrush,specificity,3
+    """
+  with_files(files_of(ann_rows, ben_rows, outline: example.outline), () => {
+    expect dawn("--csv confusions") == printed(expected)
   })
 }
