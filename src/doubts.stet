@@ -1,4 +1,4 @@
-// Which groups are doubts, and which of those are settled.
+// Which groups are doubts and why, and which of those are settled.
 import ./findings { Finding }
 import ./gaps { unmarked_time }
 import ./groups { Group }
@@ -9,21 +9,46 @@ pub spec fn has_accepted_name(finding: Finding, accepted: Set<Category>) -> Bool
   finding.agreed is some(agreed) and accepted.has(agreed.source)
 }
 
-// Whether only listening again can settle it. One listener's vaguer name or different grouping is a
-// matter of habit. `accepted` has every name that's good enough for an agreed label.
-pub fn is_worth_hearing(finding: Finding, accepted: Set<Category>) -> Bool {
-  if finding.group.first.is_empty() or finding.group.second.is_empty() { return true }
-
-  // It may well be two birds, however good the name is.
-  if finding.differences.has(:pitch) { return true }
-  if finding.agreed is some(agreed) and accepted.has(agreed.source) { return false }
-  finding.differences.has(:confusion)
-    or has_doubtful_timing(finding)
-    or has_doubtful_names(finding.group)
+// What can make a group worth hearing again. If it has several causes, the earliest here is given
+// as its reason. An accepted name lets off only the causes that are excusable.
+pub table Cause | is_excusable: Bool {
+  missed        | false
+  kept_apart    | false
+  confusion     | true
+  pitch         | false  // It may well be two birds, however good the name is.
+  timing        | true
+  names         | true
 }
 
-// Timing is a matter of habit too, unless the listeners share less than half of the group's whole
-// length.
+fn has_cause(finding: Finding, cause: Cause) -> Bool {
+  is_alone = finding.group.first.is_empty() or finding.group.second.is_empty()
+  match cause {
+    :missed => is_alone and not finding.differences.has(:kept_apart)
+    :kept_apart => is_alone and finding.differences.has(:kept_apart)
+    :confusion => finding.differences.has(:confusion)
+    :pitch => finding.differences.has(:pitch)
+    :timing => has_doubtful_timing(finding)
+    :names => has_doubtful_names(finding.group)
+  }
+}
+
+// It's the same whatever names are accepted. A doubt has none if only a verdict made it one.
+pub fn main_cause(finding: Finding) -> Cause? {
+  Cause.all.first_where(cause => has_cause(finding, cause))
+}
+
+// Whether only listening again can settle it. `accepted` has every name that's good enough for an
+// agreed label.
+pub fn is_worth_hearing(finding: Finding, accepted: Set<Category>) -> Bool {
+  claim if finding.group.is_one_sided() or finding.differences.has(:pitch) { result }
+  claim if finding.differences.has(:confusion) { result or has_accepted_name(finding, accepted) }
+
+  is_accepted = finding.agreed is some(agreed) and accepted.has(agreed.source)
+  Cause.all.any(cause => not (is_accepted and cause.is_excusable) and has_cause(finding, cause))
+}
+
+// A difference in timing is a matter of habit, unless the listeners share less than half of the
+// group's whole length.
 pub fn has_doubtful_timing(finding: Finding) -> Bool {
   (first, second) = finding.group.extents() else return false
 
@@ -36,7 +61,7 @@ pub fn has_doubtful_timing(finding: Finding) -> Bool {
 }
 
 // Once both listeners have written the very same name, any other may be a second bird.
-pub fn has_doubtful_names(group: Group) -> Bool {
+fn has_doubtful_names(group: Group) -> Bool {
   claim result == group.first.any(a => {
     group.second.any(b => a.source == b.source)
       and (group.first + group.second).any(other => other.source != a.source)

@@ -63,6 +63,13 @@ pub fn to_hear_again(
       if standing(done, verdicts, accepted) is :open { found.any(stretch => stretch.plays(done)) }
     }
 
+    invariant every done in findings[..at] {
+      if done.differences.has(:pitch)
+          or (done.differences.has(:confusion) and not has_accepted_name(done, accepted)) {
+        is_settled(done.group, verdicts) or found.any(stretch => stretch.plays(done))
+      }
+    }
+
     if standing(finding, verdicts, accepted) is not :open { continue }
 
     time = with_margin(finding.group.extent().time)

@@ -1,5 +1,5 @@
 // The words for the findings, which the report and the CSV tables share.
-import ./doubts { Standing, has_doubtful_names, has_doubtful_timing }
+import ./doubts { Standing }
 import ./findings { Finding }
 import ./labels { Label }
 import ./stretches { Stretch }
@@ -34,27 +34,20 @@ pub fn Review.reasons(self, stretch: Stretch) -> List<Text> {
   counts.map((reason, count) => if count == 1 { reason } else { "{reason} x{count}" })
 }
 
-// A doubt's reason is the same whatever names are accepted.
 pub fn Review.reason(self, doubt: Finding) -> Text {
   group = doubt.group
   first = "{@sources(group.first)} ({@first_name})"
   second = "{@sources(group.second)} ({@second_name})"
   lone = if group.first.is_empty() { second } else { first }
   absent = if group.first.is_empty() { @first_name } else { @second_name }
-  if doubt.differences.has(:missed) {
-    "{@sources(group.labels())} missed by {absent}"
-  } else if doubt.differences.has(:kept_apart) {
-    "{lone} kept apart from another sound"
-  } else if doubt.differences.has(:confusion) {
-    "{first} or {second}"
-  } else if doubt.differences.has(:pitch) {
-    "pitch of {@sources(group.labels())}"
-  } else if has_doubtful_timing(doubt) {
-    "timing of {@sources(group.labels())}"
-  } else if has_doubtful_names(group) {
-    "names of {@sources(group.labels())}"
-  } else {
-    "check of {@sources(group.labels())}"
+  cause = doubts.main_cause(doubt) else return "check of {@sources(group.labels())}"
+  match cause {
+    :missed => "{@sources(group.labels())} missed by {absent}"
+    :kept_apart => "{lone} kept apart from another sound"
+    :confusion => "{first} or {second}"
+    :pitch => "pitch of {@sources(group.labels())}"
+    :timing => "timing of {@sources(group.labels())}"
+    :names => "names of {@sources(group.labels())}"
   }
 }
 
