@@ -8,11 +8,11 @@ import system
 import ./findings
 import ./labels { Label }
 import ./report
+import ./reviews { Review }
 import ./spans { Measure }
 import ./tables { Table }
 import ./tree { Category, Tree }
 import ./verdicts { Listener, Verdicts }
-import ./wording { Review }
 
 // Reconciles two listeners' labels for one recording. TREE is an indented outline of sound
 // categories. FIRST and SECOND are CSV files with the columns start, end, low, high and source.
@@ -82,27 +82,18 @@ fn read_review(options: Options) -> Review {
   first = read_labels(options.first, categories)
   second = read_labels(options.second, categories)
   (first_name, second_name) = listener_names(options.first.text(), options.second.text())
-  heard = match options.verdicts {
-    some(file) => read_verdicts(
+  sheet = options.verdicts.map(
+    file => read_verdicts(
       file,
       Listener { name: first_name, labels: first },
       Listener { name: second_name, labels: second },
       categories,
     )
-    none => Verdicts.new()
-  }
+  )
 
   tolerance = Measure.units(options.tolerance.micros())
   found = findings.reconcile(first, second, categories, tolerance)
-  Review {
-    findings: found,
-    verdicts: heard,
-    has_sheet: options.verdicts is not none,
-    accepted,
-    tree: categories,
-    first_name,
-    second_name,
-  }
+  Review { findings: found, sheet, accepted, tree: categories, first_name, second_name }
 }
 
 // Listeners are named after their files, unless that wouldn't tell them apart.

@@ -1,9 +1,10 @@
 // The results as a report to read in a terminal.
 import unicode { Align }
 import ./findings { Difference }
+import ./reviews { Review }
 import ./spans { Measure }
 import ./stretches
-import ./wording { Review, differences_text }
+import ./wording { differences_text }
 
 type Row = List<Text>
 
@@ -71,10 +72,10 @@ fn confusions(review: Review, top: Int) -> Text {
 }
 
 fn to_hear_again(review: Review, top: Int) -> Text {
-  all = stretches.to_hear_again(review.findings, review.verdicts, review.accepted)
+  all = stretches.to_hear_again(review.findings, review.verdicts(), review.accepted)
   var rows = List<Row>()
   for stretch in all.first_items(top) {
-    for at, reason in review.reasons(stretch) {
+    for at, reason in wording.reasons(stretch, review) {
       rows.push(
         if at == 0 {
           [clock(stretch.time.low), clock(stretch.time.high), reason]
@@ -92,7 +93,7 @@ fn to_hear_again(review: Review, top: Int) -> Text {
 }
 
 fn progress(review: Review) -> Text {
-  if not review.has_sheet { return "" }
+  if review.sheet is none { return "" }
 
   settled = review.count(:settled)
   " (doubts settled: {settled.with_commas()} of {(settled + review.count(:open)).with_commas()})"

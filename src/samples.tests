@@ -4,10 +4,10 @@ import ./findings
 import ./groups { Group }
 import ./labels { Label }
 import ./pairing
+import ./reviews { Review }
 import ./spans { Measure, Patch, Span }
 import ./tree { Category, Tree }
 import ./verdicts { Listener, Verdicts }
-import ./wording { Review }
 
 pub const outline = """
   bird
@@ -168,11 +168,5 @@ pub fn verdicts_of(sheet: Str, first: (Str, [Label]), second: (Str, [Label])) ->
 
 pub fn review_of(ann: [Label], ben: [Label], categories: Tree) -> Review {
   found = findings.reconcile(ann, ben, categories, 0.25)
-  Review {
-    findings: found,
-    verdicts: Verdicts.new(),
-    tree: categories,
-    first_name: "ann",
-    second_name: "ben",
-  }
+  Review { findings: found, tree: categories, first_name: "ann", second_name: "ben" }
 }

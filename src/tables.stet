@@ -3,10 +3,11 @@ import csv
 import ./doubts
 import ./finals
 import ./findings
+import ./reviews { Review }
 import ./spans { Patch, format_measure }
 import ./stretches
 import ./tree { Category }
-import ./wording { Review, differences_text }
+import ./wording { differences_text }
 
 pub table Table {
   agreed
@@ -95,12 +96,12 @@ fn confusion_rows(review: Review) -> List<Row> {
 
 fn stretch_rows(review: Review) -> List<Row> {
   var rows: List<Row> = [["start", "end", "doubts", "why"]]
-  for stretch in stretches.to_hear_again(review.findings, review.verdicts, review.accepted) {
+  for stretch in stretches.to_hear_again(review.findings, review.verdicts(), review.accepted) {
     rows.push([
       format_measure(stretch.time.low),
       format_measure(stretch.time.high),
       "{stretch.doubts.size}",
-      review.reasons(stretch).join(", "),
+      wording.reasons(stretch, review).join(", "),
     ])
   }
 
@@ -113,16 +114,16 @@ fn doubt_rows(review: Review) -> List<Row> {
     ["group", "listener", "start", "end", "low", "high", "source", "why", "verdict"],
   ]
   for at, finding in review.findings {
-    if doubts.standing(finding, review.verdicts, review.accepted) is :no_doubt { continue }
+    if doubts.standing(finding, review.verdicts(), review.accepted) is :no_doubt { continue }
 
-    why = review.reason(finding)
+    why = wording.reason(finding, review)
     for (listener, labels, is_first) in [
       (review.first_name, finding.group.first, true),
       (review.second_name, finding.group.second, false),
     ] {
       for label in labels.sorted() {
         origin: Row = ["{at + 1}", listener]
-        verdict = review.verdicts.on(label, is_first)?.cell(label, review.tree) else ""
+        verdict = review.verdicts().on(label, is_first)?.cell(label, review.tree) else ""
         rows.push(
           origin + patch_cells(label.patch) + [review.tree.name(label.source), why, verdict]
         )
@@ -137,7 +138,7 @@ fn doubt_rows(review: Review) -> List<Row> {
 fn final_rows(review: Review) -> List<Row> {
   var rows: List<Row> = [["start", "end", "low", "high", "source", "group", "basis"]]
   for at, finding in review.findings {
-    for label in finals.final_labels(finding, review.verdicts, review.accepted) {
+    for label in finals.final_labels(finding, review.verdicts(), review.accepted) {
       rows.push(
         patch_cells(label.patch) + [review.tree.name(label.source), "{at + 1}", label.basis.name]
       )

@@ -209,12 +209,7 @@ fn expect_sheet_reads_back(names: [Text], first_name: Str, second_name: Str) {
   first = Listener { name: first_name, labels: marked }
   second = Listener { name: second_name, labels: marked }
   heard = verdicts.parse(writer.take_text(), first, second, categories)
-  review = Review {
-    ..review_of(marked, marked, categories),
-    verdicts: heard,
-    first_name,
-    second_name,
-  }
+  review = Review { ..review_of(marked, marked, categories), sheet: heard, first_name, second_name }
 
   read = verdicts.parse(to_csv(:doubts, review), first, second, categories)
   for one in marked {
@@ -246,7 +241,7 @@ test "verdicts change nothing in the agreed, groups and confusions tables" (seed
   review = review_of(ann, ben, park())
   heard = verdicts_of(drawn_sheet(edit rng, ann, ben), ("ann", ann), ("ben", ben))
   for table in [Table.agreed, Table.groups, Table.confusions] {
-    expect to_csv(table, Review { ..review, verdicts: heard }) == to_csv(table, review)
+    expect to_csv(table, Review { ..review, sheet: heard }) == to_csv(table, review)
   }
 }
 
@@ -254,7 +249,7 @@ test "the printed sheet keeps every verdict that was read" (seed: u32) {
   var rng = random.new(seed)
   (ann, ben) = (morning(edit rng), morning(edit rng))
   heard = verdicts_of(drawn_sheet(edit rng, ann, ben), ("ann", ann), ("ben", ben))
-  sheet = to_csv(:doubts, Review { ..review_of(ann, ben, park()), verdicts: heard })
+  sheet = to_csv(:doubts, Review { ..review_of(ann, ben, park()), sheet: heard })
   read = verdicts_of(sheet, ("ann", ann), ("ben", ben))
   expect ann.all(one => read.on(one, true) == heard.on(one, true))
   expect ben.all(one => read.on(one, false) == heard.on(one, false))
@@ -266,12 +261,12 @@ test "exchanging the files changes no final label" (seed: u32) {
   sheet = drawn_sheet(edit rng, ann, ben)
   review = Review {
     ..review_of(ann, ben, park()),
-    verdicts: verdicts_of(sheet, ("ann", ann), ("ben", ben)),
+    sheet: verdicts_of(sheet, ("ann", ann), ("ben", ben)),
   }
 
   exchanged = Review {
     ..review_of(ben, ann, park()),
-    verdicts: verdicts_of(sheet, ("ben", ben), ("ann", ann)),
+    sheet: verdicts_of(sheet, ("ben", ben), ("ann", ann)),
   }
 
   expect to_csv(:final, exchanged) == to_csv(:final, review)
@@ -320,7 +315,7 @@ test "the final table is what a plain model makes of the sheet and the agreed ta
   var rng = random.new(seed)
   (ann, ben) = (morning(edit rng), morning(edit rng))
   heard = verdicts_of(drawn_sheet(edit rng, ann, ben), ("ann", ann), ("ben", ben))
-  review = Review { ..review_of(ann, ben, park()), verdicts: heard }
+  review = Review { ..review_of(ann, ben, park()), sheet: heard }
   sheet = printed(:doubts, review)
   var expected = List<Row>()
   for row in printed(:agreed, review) {
@@ -348,7 +343,7 @@ fn drawn_accepted(edit rng: random.Rng) -> Set<Category> {
 fn partly_heard(edit rng: random.Rng) -> Review {
   (ann, ben) = (morning(edit rng), morning(edit rng))
   sheet = drawn_sheet(edit rng, ann.first_items(rng.below(20)), ben.first_items(rng.below(20)))
-  Review { ..review_of(ann, ben, park()), verdicts: verdicts_of(sheet, ("ann", ann), ("ben", ben)) }
+  Review { ..review_of(ann, ben, park()), sheet: verdicts_of(sheet, ("ann", ann), ("ben", ben)) }
 }
 
 test "accepted names change nothing in the agreed, groups and confusions tables" (seed: u32) {
