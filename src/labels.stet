@@ -1,5 +1,6 @@
 // One listener's labels, and the CSV file that they're read from.
 import csv
+import ./mistakes { Mistake, Problem }
 import ./spans { Measure, Patch, Span }
 import ./stray_quotes
 import ./tree { Category, Tree }
@@ -17,27 +18,6 @@ pub table Column {
   source
   listener  // Only a sheet of verdicts needs these two.
   verdict
-}
-
-pub type Problem =
-  | bad_csv(csv.ErrorKind)
-  | stray_quote
-  | missing_column(Column)
-  | bad_number(Column, cell: Text)
-  | not_above(upper: Column, lower: Column)
-  | unknown_source(name: Text)
-
-pub data LabelError { line: Int, problem: Problem }
-
-pub fn Problem.message(self) -> Text {
-  match self {
-    :bad_csv(kind) => "{kind.message()}"
-    :stray_quote => "a cell runs over a line and may hold another row, so look for a stray quote"
-    :missing_column(column) => "the header has no \"{column.name}\" column"
-    :bad_number(column, cell) => "{column.name} is \"{cell}\", not a number from 0 to a trillion"
-    :not_above(upper, lower) => "{upper.name} has to be greater than {lower.name}"
-    :unknown_source(name) => "\"{name}\" isn't in the tree of categories"
-  }
 }
 
 pub const label_columns: List<Column> = [:start, :end, :low, :high, :source]
@@ -90,7 +70,7 @@ fn find_separator(text: Str, columns: [Column]) -> csv.Separator {
 }
 
 fn next_row(edit reader: csv.Reader) -> Bool {
-  reader.next() catch e { fail LabelError { line: e.line, problem: :bad_csv(e.kind) } }
+  reader.next() catch e { fail Mistake { line: e.line, problem: :bad_csv(e.kind) } }
 }
 
 // A spreadsheet saves an empty row as a line of commas.
@@ -110,7 +90,8 @@ fn read_header(edit reader: csv.Reader, separator: csv.Separator, columns: [Colu
 
   var positions = Map<Column, Size>()
   for column in columns {
-    positions[column] = names.find(column.name) else fail error_at(reader, :missing_column(column))
+    positions[column] =
+      names.find(column.name) else fail error_at(reader, :missing_column(column.name))
     if names.count(name => name == column.name) > 1 {
       fail error_at(reader, :bad_csv(:duplicate_column))
     }
@@ -135,19 +116,19 @@ pub fn find_source(cell: Str, tree: Tree) -> Category? {
 fn Rows.span(self, lower: Column, upper: Column) -> Span {
   low = @measure(lower)
   high = @measure(upper)
-  if high <= low { fail error_at(@reader, :not_above(upper, lower)) }
+  if high <= low { fail error_at(@reader, :not_above(upper.name, lower.name)) }
   Span { low, high }
 }
 
 fn Rows.measure(self, column: Column) -> Measure {
   cell = @cell(column).trim()
-  spans.parse_measure(cell) else fail error_at(@reader, :bad_number(column, cell))
+  spans.parse_measure(cell) else fail error_at(@reader, :bad_number(column.name, cell))
 }
 
 pub fn Rows.cell(self, column: Column) -> Str {
   @reader.row[@header.positions.get(column) else panic("the column was asked for in the header")]
 }
 
-fn error_at(reader: csv.Reader, take problem: Problem) -> LabelError {
-  LabelError { line: reader.line, problem }
+fn error_at(reader: csv.Reader, take problem: Problem) -> Mistake {
+  Mistake { line: reader.line, problem }
 }

@@ -90,7 +90,7 @@ test refusal {
 }
 
 test "a short row is refused" {
-  expect parse("{header}1,2,3,4,wren\n1,2,3", park()) fails LabelError {
+  expect parse("{header}1,2,3,4,wren\n1,2,3", park()) fails Mistake {
     line: 3,
     problem: :bad_csv(:wrong_cell_count),
   }
@@ -123,7 +123,7 @@ test "a cell of two lines is refused just if it has as many separators as the he
   note = "\"far{line_end}faint{",".repeat(count)}\""
   text = "start,end,low,high,source,note\n\n1.5,2,4000,9000,wren,{note}".replace(",", separator)
   if count >= 5 {
-    expect parse(text, park()) fails LabelError { line: 3, problem: :stray_quote }
+    expect parse(text, park()) fails Mistake { line: 3, problem: :stray_quote }
   } else {
     expect parse(text, park()) == [wren_on_line(3)]
   }

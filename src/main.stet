@@ -6,7 +6,8 @@ import io
 import printf
 import system
 import ./findings
-import ./labels { Label }
+import ./labels
+import ./mistakes { Mistake }
 import ./report
 import ./reviews { Review }
 import ./spans { Measure }
@@ -46,29 +47,10 @@ data BadInput { file: Text, line: Int, message: Text }
 // A name from --accept that isn't in the tree.
 data UnknownName { name: Text }
 
-fn read_tree(file: cli.File) -> Tree {
+fn read_input<T: Owned>(file: cli.File, parse: fn(Str) -> T fails Mistake) -> T {
   text = io.read_text(file.path())
-  tree.parse(text) catch e {
+  parse(text) catch e {
     fail BadInput { file: file.text(), line: e.line, message: e.problem.message() }
-  }
-}
-
-fn read_labels(file: cli.File, categories: Tree) -> List<Label> {
-  text = io.read_text(file.path())
-  labels.parse(text, categories) catch e {
-    fail BadInput { file: file.text(), line: e.line, message: e.problem.message() }
-  }
-}
-
-fn read_verdicts(file: cli.File, first: Listener, second: Listener, categories: Tree) -> Verdicts {
-  text = io.read_text(file.path())
-  verdicts.parse(text, first, second, categories) catch e {
-    (line, message) = match e {
-      labels.LabelError(bad) => (bad.line, bad.problem.message())
-      verdicts.VerdictError(bad) => (bad.line, bad.problem.message())
-    }
-
-    fail BadInput { file: file.text(), line, message }
   }
 }
 
@@ -77,19 +59,16 @@ fn find_accepted(names: [Text], categories: Tree) -> Set<Category> {
 }
 
 fn read_review(options: Options) -> Review {
-  categories = read_tree(options.tree)
+  categories = read_input(options.tree, tree.parse)
   accepted = find_accepted(options.accept, categories)
-  first = read_labels(options.first, categories)
-  second = read_labels(options.second, categories)
+  first = read_input(options.first, text => labels.parse(text, categories))
+  second = read_input(options.second, text => labels.parse(text, categories))
   (first_name, second_name) = listener_names(options.first.text(), options.second.text())
-  sheet = options.verdicts.map(
-    file => read_verdicts(
-      file,
-      Listener { name: first_name, labels: first },
-      Listener { name: second_name, labels: second },
-      categories,
-    )
-  )
+  listeners =
+    (Listener { name: first_name, labels: first }, Listener { name: second_name, labels: second })
+  sheet = options.verdicts.map(file => {
+    read_input(file, text => verdicts.parse(text, listeners.0, listeners.1, categories))
+  })
 
   tolerance = Measure.units(options.tolerance.micros())
   found = findings.reconcile(first, second, categories, tolerance)

@@ -1,5 +1,6 @@
 // The tree of sound categories, which says how specific a name is.
 import unicode
+import ./mistakes { Mistake }
 
 // A category's position in the tree's outline.
 pub type Category = Size
@@ -11,16 +12,6 @@ pub type Tree { nodes: List<Node>, by_name: Map<Text, Category> }
   claim every at, node in @nodes {
     if node.parent is some(parent) { parent < at }
   }
-
-pub type Problem = repeated(name: Text) | uneven_indent
-pub data TreeError { line: Int, problem: Problem }
-
-pub fn Problem.message(self) -> Text {
-  match self {
-    :repeated(name) => "\"{name}\" is already in the tree"
-    :uneven_indent => "the indent doesn't line up with a category above, and isn't one step deeper"
-  }
-}
 
 // A category that later lines may still be indented under.
 type Level { indent: Text, category: Category }
@@ -37,8 +28,8 @@ pub fn parse(text: Str) -> Tree {
 
     (indent, _) = line.cut_text(name)
     depth = depth_of(indent, levels, step)
-      else fail TreeError { line: index + 1, problem: :uneven_indent }
-    if tree.find(name) is not none { fail TreeError { line: index + 1, problem: :repeated(name) } }
+      else fail Mistake { line: index + 1, problem: :uneven_indent }
+    if tree.find(name) is not none { fail Mistake { line: index + 1, problem: :repeated(name) } }
 
     levels.truncate(depth)
     if step is none and levels.last() is some(parent) { step = indent.trim_prefix(parent.indent) }

@@ -45,11 +45,11 @@ test "a name is found whatever its case, and shown as the tree spells it" {
 }
 
 test "a name can only be in one place" {
-  expect parse("bird\n  wren\n\nWren") fails TreeError { line: 4, problem: :repeated("Wren") }
+  expect parse("bird\n  wren\n\nWren") fails Mistake { line: 4, problem: :repeated("Wren") }
 }
 
 test "an indent that could mean two things is refused" {
-  expect parse(each("a\n    b\n  c", "a\n\tb\n    c", " a\n  b\nc")) fails TreeError {
+  expect parse(each("a\n    b\n  c", "a\n\tb\n    c", " a\n  b\nc")) fails Mistake {
     line: 3,
     problem: :uneven_indent,
   }
@@ -107,7 +107,7 @@ test "an outline is read just if every indent is a whole number of its first ste
   for at, indent in indents {
     allowed = List.filled_by((depths.last() else -1) + 2, steps => margin + step.repeat(steps))
     depth = allowed.find(indent) else {
-      expect parse(text) fails TreeError { line: 2 * at + 2, problem: :uneven_indent }
+      expect parse(text) fails Mistake { line: 2 * at + 2, problem: :uneven_indent }
       return
     }
 

@@ -2,6 +2,7 @@
 import csv
 import unicode
 import ./labels { Column, Label, Rows, label_columns }
+import ./mistakes { Mistake }
 import ./spans { Patch }
 import ./tree { Category, Tree }
 
@@ -27,23 +28,6 @@ pub fn Verdicts.on(self, label: Label, is_first: Bool) -> Verdict? {
   @by_label.get(key_of(label, is_first))?.verdict
 }
 
-pub type Problem =
-  | unknown_verdict(cell: Text)
-  | unknown_listener(name: Text)
-  | no_such_label(listener: Text)
-  | disagrees(earlier_line: Int)
-
-pub data VerdictError { line: Int, problem: Problem }
-
-pub fn Problem.message(self) -> Text {
-  match self {
-    :unknown_verdict(cell) => "the verdict is \"{cell}\", not yes, no or a name from the tree"
-    :unknown_listener(name) => "\"{name}\" isn't one of the listeners"
-    :no_such_label(listener) => "{listener} has no label with these numbers and this source"
-    :disagrees(earlier_line) => "line {earlier_line} gives this label a different verdict"
-  }
-}
-
 pub data Listener { name: Str, labels: [Label] }
 
 // Reads a sheet. Rows with a blank verdict are ignored.
@@ -61,18 +45,14 @@ pub fn parse(text: Str, first: Listener, second: Listener, tree: Tree) -> Verdic
     line = label.line
     name = rows.cell(:listener)
     is_first = names_the_first(name, first.name, second.name)
-      else fail VerdictError { line, problem: :unknown_listener(name) }
+      else fail Mistake { line, problem: :unknown_listener(name) }
     key = key_of(label, is_first)
-    if not marked.has(key) {
-      fail VerdictError { line, problem: :no_such_label(name.trim()) }
-    }
+    if not marked.has(key) { fail Mistake { line, problem: :no_such_label(name.trim()) } }
 
     verdict = read_verdict(cell, label, tree)
-      else fail VerdictError { line, problem: :unknown_verdict(cell) }
+      else fail Mistake { line, problem: :unknown_verdict(cell) }
     earliest = found.by_label.get_or_insert(key, Entry { verdict, line })
-    if earliest.verdict != verdict {
-      fail VerdictError { line, problem: :disagrees(earliest.line) }
-    }
+    if earliest.verdict != verdict { fail Mistake { line, problem: :disagrees(earliest.line) } }
   }
 
   found

@@ -52,13 +52,7 @@ test names_the_first {
 }
 
 fn refusal(text: Str) -> Text {
-  _ = read_sheet(text) catch e {
-    return match e {
-      labels.LabelError(bad) => "{bad.line}: {bad.problem.message()}"
-      VerdictError(bad) => "{bad.line}: {bad.problem.message()}"
-    }
-  }
-
+  _ = read_sheet(text) catch e { return "{e.line}: {e.problem.message()}" }
   "accepted"
 }
 
