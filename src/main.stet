@@ -6,7 +6,7 @@ import io
 import printf
 import system
 import ./findings
-import ./labels
+import ./label_files
 import ./mistakes { Mistake }
 import ./report
 import ./reviews { Review }
@@ -61,8 +61,8 @@ fn find_accepted(names: [Text], categories: Tree) -> Set<Category> {
 fn read_review(options: Options) -> Review {
   categories = read_input(options.tree, tree.parse)
   accepted = find_accepted(options.accept, categories)
-  first = read_input(options.first, text => labels.parse(text, categories))
-  second = read_input(options.second, text => labels.parse(text, categories))
+  first = read_input(options.first, text => label_files.parse(text, categories))
+  second = read_input(options.second, text => label_files.parse(text, categories))
   (first_name, second_name) = listener_names(options.first.text(), options.second.text())
   listeners =
     (Listener { name: first_name, labels: first }, Listener { name: second_name, labels: second })

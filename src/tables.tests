@@ -1,4 +1,5 @@
 import random
+import ./label_files
 import ./labels { Label }
 import ./samples {
   FewMarks, label, labels_of, morning, park, ragged_labels, review_of, drawn_sheet, verdicts_of,
@@ -9,11 +10,11 @@ import ./verdicts { Listener }
 
 fn expect_agreed_reads_back(review: Review) {
   agreed = review.findings.filter_map(finding => finding.agreed)
-  read = labels.parse(to_csv(:agreed, review), review.tree)
+  read = label_files.parse(to_csv(:agreed, review), review.tree)
   expect read.map(one => (one.patch, one.source)) == agreed.map(one => (one.patch, one.source))
 
   // None of these reviews has a doubt, so the final labels are the same.
-  expect labels.parse(to_csv(:final, review), review.tree) == read
+  expect label_files.parse(to_csv(:final, review), review.tree) == read
 }
 
 fn expect_names_read_back(names: [Text]) {
@@ -90,7 +91,7 @@ test "the groups table has each label once, as its listener wrote it" (seed: u32
   rows = printed(:groups, review_of(ann, ben, park())).sorted_by(row => number(row[2]))
   for (listener, marked) in [("ann", ann), ("ben", ben)] {
     lines = rows.filter(row => row[1] == listener).map(row => row[3..8].join(","))
-    expect labels.parse("start,end,low,high,source\n{lines.join("\n")}", park()) == marked
+    expect label_files.parse("start,end,low,high,source\n{lines.join("\n")}", park()) == marked
   }
 }
 

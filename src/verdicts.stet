@@ -1,8 +1,9 @@
 // What the listeners decided about each label on hearing it again, and the sheet that says so.
 import csv
 import unicode
-import ./labels { Column, Label, Rows, label_columns }
-import ./mistakes { Mistake }
+import ./label_files { find_source, label_columns, read_label }
+import ./labels { Label }
+import ./rows { Rows }
 import ./spans { Patch }
 import ./tree { Category, Tree }
 
@@ -30,29 +31,28 @@ pub fn Verdicts.on(self, label: Label, is_first: Bool) -> Verdict? {
 
 pub data Listener { name: Str, labels: [Label] }
 
+const sheet_columns: List<Text> = label_columns + ["listener", "verdict"]
+
 // Reads a sheet. Rows with a blank verdict are ignored.
 pub fn parse(text: Str, first: Listener, second: Listener, tree: Tree) -> Verdicts {
   var marked = Set.of(first.labels.map(label => key_of(label, true)))
   marked.extend(second.labels.map(label => key_of(label, false)))
 
-  extra_columns: List<Column> = [:listener, :verdict]
-  var rows = Rows.new(text, label_columns + extra_columns), found = Verdicts.new()
+  var rows = Rows.new(text, sheet_columns), found = Verdicts.new()
   while rows.next() {
-    cell = rows.cell(:verdict).trim()
+    cell = rows.cell("verdict").trim()
     if cell.is_empty() { continue }
 
-    label = rows.label(tree)
-    line = label.line
-    name = rows.cell(:listener)
-    is_first = names_the_first(name, first.name, second.name)
-      else fail Mistake { line, problem: :unknown_listener(name) }
+    label = read_label(rows, tree)
+    name = rows.cell("listener")
+    is_first =
+      names_the_first(name, first.name, second.name) else fail rows.mistake(:unknown_listener(name))
     key = key_of(label, is_first)
-    if not marked.has(key) { fail Mistake { line, problem: :no_such_label(name.trim()) } }
+    if not marked.has(key) { fail rows.mistake(:no_such_label(name.trim())) }
 
-    verdict = read_verdict(cell, label, tree)
-      else fail Mistake { line, problem: :unknown_verdict(cell) }
-    earliest = found.by_label.get_or_insert(key, Entry { verdict, line })
-    if earliest.verdict != verdict { fail Mistake { line, problem: :disagrees(earliest.line) } }
+    verdict = read_verdict(cell, label, tree) else fail rows.mistake(:unknown_verdict(cell))
+    earliest = found.by_label.get_or_insert(key, Entry { verdict, line: rows.line() })
+    if earliest.verdict != verdict { fail rows.mistake(:disagrees(earliest.line)) }
   }
 
   found
@@ -77,7 +77,7 @@ fn read_verdict(cell: Str, label: Label, tree: Tree) -> Verdict? {
   match unicode.name_key(csv.unescape_formula(cell)) {
     "yes" => :kept(label.source)
     "no" => :rejected
-    else => :kept(try labels.find_source(cell, tree))
+    else => :kept(try find_source(cell, tree))
   }
 }
 

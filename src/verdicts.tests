@@ -84,5 +84,5 @@ test "the first mistake in a sheet is the one that's reported" {
 }
 
 test "a labels file may have columns called listener and verdict" {
-  expect labels.parse("verdict,{header},x,1,2,3,4,wren,y", park()).size == 1
+  expect label_files.parse("verdict,{header},x,1,2,3,4,wren,y", park()).size == 1
 }

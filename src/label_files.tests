@@ -1,4 +1,5 @@
 import random
+import ./mistakes { Mistake }
 import ./samples { category, park }
 
 const header = "start,end,low,high,source\n"
