@@ -85,13 +85,13 @@ pub spec fn is_doubt(finding: Finding, verdicts: Verdicts, accepted: Set<Categor
 }
 
 pub spec fn has_verdict(group: Group, verdicts: Verdicts) -> Bool {
-  group.first.any(label => verdicts.on(label, true) is not none)
-    or group.second.any(label => verdicts.on(label, false) is not none)
+  group.first.any(label => verdicts.on(label, :first) is not none)
+    or group.second.any(label => verdicts.on(label, :second) is not none)
 }
 
 pub spec fn is_settled(group: Group, verdicts: Verdicts) -> Bool {
-  group.first.all(label => verdicts.on(label, true) is not none)
-    and group.second.all(label => verdicts.on(label, false) is not none)
+  group.first.all(label => verdicts.on(label, :first) is not none)
+    and group.second.all(label => verdicts.on(label, :second) is not none)
 }
 
 // A verdict on any of its labels makes a doubt of a group, even if the listeners agreed. A verdict
@@ -101,8 +101,8 @@ pub fn standing(finding: Finding, verdicts: Verdicts, accepted: Set<Category>) -
   claim (result is not :no_doubt) == is_doubt(finding, verdicts, accepted)
 
   group = finding.group
-  decided = group.first.count(label => verdicts.on(label, true) is not none)
-    + group.second.count(label => verdicts.on(label, false) is not none)
+  decided = group.first.count(label => verdicts.on(label, :first) is not none)
+    + group.second.count(label => verdicts.on(label, :second) is not none)
   if decided == group.first.size + group.second.size {
     :settled
   } else if decided > 0 or is_worth_hearing(finding, accepted) {

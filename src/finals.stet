@@ -6,6 +6,7 @@ import ./findings { Finding }
 import ./groups { Group, hull, reaches }
 import ./labels { Label }
 import ./links
+import ./listeners { Listener }
 import ./spans { Measure, Patch }
 import ./tree { Category, Tree }
 import ./verdicts { Verdicts }
@@ -18,8 +19,13 @@ pub table Basis {
 pub data FinalLabel { patch: Patch, source: Category, basis: Basis }
 
 // The listener's labels that verdicts kept under this name. A rejected label is never among them.
-spec fn kept_as(source: Category, labels: [Label], is_first: Bool, verdicts: Verdicts) -> [Label] {
-  labels.filter(label => verdicts.on(label, is_first) is some(:kept(name)) and name == source)
+spec fn kept_as(
+  source: Category,
+  labels: [Label],
+  listener: Listener,
+  verdicts: Verdicts,
+) -> [Label] {
+  labels.filter(label => verdicts.on(label, listener) is some(:kept(name)) and name == source)
 }
 
 // It runs from the labels' first start to their last end, and from their lowest to their highest.
@@ -58,13 +64,13 @@ spec fn is_given_by(label: FinalLabel, group: Group, verdicts: Verdicts) -> Bool
   label.basis is :verdict
     and is_made_from(
       label.patch,
-      kept_as(label.source, group.first, true, verdicts),
-      kept_as(label.source, group.second, false, verdicts),
+      kept_as(label.source, group.first, :first, verdicts),
+      kept_as(label.source, group.second, :second, verdicts),
     )
 }
 
 spec fn all_kept_as(source: Category, group: Group, verdicts: Verdicts) -> [Label] {
-  kept_as(source, group.first, true, verdicts) + kept_as(source, group.second, false, verdicts)
+  kept_as(source, group.first, :first, verdicts) + kept_as(source, group.second, :second, verdicts)
 }
 
 spec fn takes_edges_from(patch: Patch, labels: [Label]) -> Bool {
@@ -125,7 +131,7 @@ pub fn final_labels(
     :open => []
     :settled => {
       group = finding.group
-      (first, second) = (kept(group.first, true, verdicts), kept(group.second, false, verdicts))
+      (first, second) = (kept(group.first, :first, verdicts), kept(group.second, :second, verdicts))
       prove every label: FinalLabel {
         is_combined_from(label, first, second) == is_given_by(label, group, verdicts)
       } by {
@@ -133,8 +139,8 @@ pub fn final_labels(
           label.patch,
           with_name(first, label.source),
           with_name(second, label.source),
-          kept_as(label.source, group.first, true, verdicts),
-          kept_as(label.source, group.second, false, verdicts),
+          kept_as(label.source, group.first, :first, verdicts),
+          kept_as(label.source, group.second, :second, verdicts),
         )
       }
 
@@ -150,8 +156,8 @@ pub fn final_labels(
       } by {
         edges_are_kept(
           label.patch,
-          kept_as(label.source, group.first, true, verdicts),
-          kept_as(label.source, group.second, false, verdicts),
+          kept_as(label.source, group.first, :first, verdicts),
+          kept_as(label.source, group.second, :second, verdicts),
         )
       }
 
@@ -196,13 +202,13 @@ pub proof fn shared_names_hide_nothing(
 }
 
 // One listener's labels that were kept, under the names that they were kept by.
-fn kept(labels: [Label], is_first: Bool, verdicts: Verdicts) -> List<Label> {
+fn kept(labels: [Label], listener: Listener, verdicts: Verdicts) -> List<Label> {
   claim every source: Category {
-    have_same_patches(with_name(result, source), kept_as(source, labels, is_first, verdicts))
+    have_same_patches(with_name(result, source), kept_as(source, labels, listener, verdicts))
   }
 
   labels.filter_map(label => {
-    if verdicts.on(label, is_first) is some(:kept(source)) {
+    if verdicts.on(label, listener) is some(:kept(source)) {
       Label { ..label, source }
     } else {
       none

@@ -1,6 +1,7 @@
 // Groups of labels, and the only way to merge them. The pairing module decides which merges to try.
 // Whatever it tries, this one never loses a label or mixes two separate sounds.
 import ./labels { Label }
+import ./listeners { Listener }
 import ./spans { Patch, Span }
 
 // The labels that each listener gave to one sound.
@@ -88,6 +89,13 @@ pub fn Group.of_twins(label: Label) -> Group { Group { first: [label], second: [
 pub fn Group.mirrored(self) -> Group { Group { ..self, first: @second, second: @first } }
 
 pub fn Group.labels(self) -> List<Label> { @first + @second }
+
+pub fn Group.labels_by(self, listener: Listener) -> [Label] {
+  match listener {
+    :first => @first
+    :second => @second
+  }
+}
 
 // Only one listener marked the sound.
 pub spec fn Group.is_one_sided(self) -> Bool { @first.is_empty() or @second.is_empty() }

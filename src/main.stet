@@ -3,17 +3,17 @@
 // Reads the files and prints the results. The other modules use no ports.
 import cli
 import io
-import printf
 import system
 import ./findings
 import ./label_files
+import ./listeners { ListenerNames }
 import ./mistakes { Mistake }
 import ./report
 import ./reviews { Review }
 import ./spans { Measure }
 import ./tables { Table }
 import ./tree { Category, Tree }
-import ./verdicts { Listener, Verdicts }
+import ./verdicts
 
 // Reconciles two listeners' labels for one recording. TREE is an indented outline of sound
 // categories. FIRST and SECOND are CSV files with the columns start, end, low, high and source.
@@ -63,29 +63,14 @@ fn read_review(options: Options) -> Review {
   accepted = find_accepted(options.accept, categories)
   first = read_input(options.first, text => label_files.parse(text, categories))
   second = read_input(options.second, text => label_files.parse(text, categories))
-  (first_name, second_name) = listener_names(options.first.text(), options.second.text())
-  listeners =
-    (Listener { name: first_name, labels: first }, Listener { name: second_name, labels: second })
+  names = ListenerNames.of_files(options.first.text(), options.second.text())
   sheet = options.verdicts.map(file => {
-    read_input(file, text => verdicts.parse(text, listeners.0, listeners.1, categories))
+    read_input(file, text => verdicts.parse(text, first, second, names, categories))
   })
 
   tolerance = Measure.units(options.tolerance.micros())
   found = findings.reconcile(first, second, categories, tolerance)
-  Review { findings: found, sheet, accepted, tree: categories, first_name, second_name }
-}
-
-// Listeners are named after their files, unless that wouldn't tell them apart.
-fn listener_names(first_file: Str, second_file: Str) -> (Text, Text) {
-  first = stem(first_file)
-  second = stem(second_file)
-  if first == second or first.is_empty() or second.is_empty() { return ("first", "second") }
-  (first, second)
-}
-
-fn stem(file: Str) -> Text {
-  (folder, name) = file.cut_last('/')
-  printf.replace_control_chars((name else folder).cut_last('.').0)
+  Review { findings: found, sheet, accepted, tree: categories, names }
 }
 
 // `cli` keeps just the last --verdicts. With a List it would keep them all, but then --help would

@@ -70,9 +70,3 @@ pub const four_doubts = Files {
     92,104,50,900,aircraft
     """,
 }
-
-test listener_names {
-  "may/ann.csv", "ben"         => ("ann", "ben")
-  "ann.v2.csv", "../ann.csv"   => ("ann.v2", "ann")
-  "ann/day.csv", "ben/day.csv" => ("first", "second")
-}

@@ -39,8 +39,8 @@ fn summary(review: Review) -> Text {
   missed = all.filter(finding => finding.differences.has(:missed))
   counts: List<(Int, Text)> = [
     (all.count(finding => finding.differences.is_empty()), "marked alike"),
-    (missed.count(finding => finding.group.first.is_empty()), "missed by {review.first_name}"),
-    (missed.count(finding => finding.group.second.is_empty()), "missed by {review.second_name}"),
+    (missed.count(finding => finding.group.first.is_empty()), "missed by {review.names.first}"),
+    (missed.count(finding => finding.group.second.is_empty()), "missed by {review.names.second}"),
     (count_with(review, :kept_apart), "kept apart from a sound in another pitch range"),
     (count_with(review, :confusion), "given conflicting names (confusion)"),
     (count_with(review, :specificity), "named more or less specifically (specificity)"),
@@ -49,8 +49,9 @@ fn summary(review: Review) -> Text {
     (count_with(review, :pitch), "marked at different pitches (pitch)"),
   ]
 
-  first = "{all.sum(finding => finding.group.first.size).with_noun("label")} by {review.first_name}"
-  second = "{all.sum(finding => finding.group.second.size).with_commas()} by {review.second_name}"
+  first =
+    "{all.sum(finding => finding.group.first.size).with_noun("label")} by {review.names.first}"
+  second = "{all.sum(finding => finding.group.second.size).with_commas()} by {review.names.second}"
   rows: List<Row> = counts.map(((count, what)) => [count.with_commas(), what])
   "{all.size.with_noun("group")}, from {first} and {second}\n{unicode.format_table(rows, [:right])}"
 }
@@ -67,7 +68,7 @@ fn confusions(review: Review, top: Int) -> Text {
     rows.push([row.sounds.with_commas(), names.0, names.1, row.difference.text])
   }
 
-  header: Row = ["sounds", review.first_name, review.second_name, "difference"]
+  header: Row = ["sounds", review.names.first, review.names.second, "difference"]
   section("Common confusions", header, rows, [:right]) + rest(all.size - rows.size, "confusions")
 }
 

@@ -1,6 +1,7 @@
 // The state of a whole run, which the report and the CSV tables are written from.
 import ./doubts { Standing }
 import ./findings { Finding }
+import ./listeners { ListenerNames }
 import ./tree { Category, Tree }
 import ./verdicts { Verdicts }
 
@@ -11,8 +12,7 @@ pub data Review {
   // The names from --accept, and every kind of them.
   accepted: Set<Category> = Set(),
   tree: Tree,
-  first_name: Text,
-  second_name: Text,
+  names: ListenerNames,
 }
 
 const no_verdicts = Verdicts.new()

@@ -3,11 +3,12 @@ import random
 import ./findings
 import ./groups { Group }
 import ./labels { Label }
+import ./listeners { ListenerNames }
 import ./pairing
 import ./reviews { Review }
 import ./spans { Measure, Patch, Span }
 import ./tree { Category, Tree }
-import ./verdicts { Listener, Verdicts }
+import ./verdicts { Verdicts }
 
 pub const outline = """
   bird
@@ -159,14 +160,15 @@ pub fn drawn_sheet(edit rng: random.Rng, ann: [Label], ben: [Label]) -> Text {
 }
 
 pub fn verdicts_of(sheet: Str, first: (Str, [Label]), second: (Str, [Label])) -> Verdicts {
-  listeners =
-    (Listener { name: first.0, labels: first.1 }, Listener { name: second.0, labels: second.1 })
-  verdicts.parse(sheet, listeners.0, listeners.1, park()) catch _ {
+  names = ListenerNames { first: first.0, second: second.0 }
+  verdicts.parse(sheet, first.1, second.1, names, park()) catch _ {
     panic("the sheet fits the labels")
   }
 }
 
+pub const ann_and_ben = ListenerNames { first: "ann", second: "ben" }
+
 pub fn review_of(ann: [Label], ben: [Label], categories: Tree) -> Review {
   found = findings.reconcile(ann, ben, categories, 0.25)
-  Review { findings: found, tree: categories, first_name: "ann", second_name: "ben" }
+  Review { findings: found, tree: categories, names: ann_and_ben }
 }

@@ -111,8 +111,8 @@ test "the stretches hold each open doubt once, and nothing else" (seed: u32) {
   before = to_hear_again(found, Verdicts.new(), Set()).flat_map(stretch => stretch.doubts)
   after = to_hear_again(found, heard, Set()).flat_map(stretch => stretch.doubts)
   for finding in found {
-    given = finding.group.first.map(one => heard.on(one, true))
-      + finding.group.second.map(one => heard.on(one, false))
+    given = finding.group.first.map(one => heard.on(one, :first))
+      + finding.group.second.map(one => heard.on(one, :second))
     is_doubt = before.has(finding) or given.any(verdict => verdict is not none)
     is_open = is_doubt and given.any(verdict => verdict is none)
     expect after.count(doubt => doubt == finding) == if is_open { 1 } else { 0 }

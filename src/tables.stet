@@ -3,6 +3,7 @@ import csv
 import ./doubts
 import ./finals
 import ./findings
+import ./listeners { Listener }
 import ./reviews { Review }
 import ./spans { Patch, format_measure }
 import ./stretches
@@ -62,12 +63,9 @@ fn group_rows(review: Review) -> List<Row> {
     ["group", "listener", "line", "start", "end", "low", "high", "source", "differences"],
   ]
   for at, finding in review.findings {
-    for (listener, labels) in [
-      (review.first_name, finding.group.first),
-      (review.second_name, finding.group.second),
-    ] {
-      for label in labels.sorted() {
-        origin: Row = ["{at + 1}", listener, "{label.line}"]
+    for listener in Listener.all {
+      for label in finding.group.labels_by(listener).sorted() {
+        origin: Row = ["{at + 1}", review.names.of(listener), "{label.line}"]
         rows.push(
           origin
             + patch_cells(label.patch)
@@ -117,13 +115,10 @@ fn doubt_rows(review: Review) -> List<Row> {
     if doubts.standing(finding, review.verdicts(), review.accepted) is :no_doubt { continue }
 
     why = wording.reason(finding, review)
-    for (listener, labels, is_first) in [
-      (review.first_name, finding.group.first, true),
-      (review.second_name, finding.group.second, false),
-    ] {
-      for label in labels.sorted() {
-        origin: Row = ["{at + 1}", listener]
-        verdict = review.verdicts().on(label, is_first)?.cell(label, review.tree) else ""
+    for listener in Listener.all {
+      for label in finding.group.labels_by(listener).sorted() {
+        origin: Row = ["{at + 1}", review.names.of(listener)]
+        verdict = review.verdicts().on(label, listener)?.cell(label, review.tree) else ""
         rows.push(
           origin + patch_cells(label.patch) + [review.tree.name(label.source), why, verdict]
         )

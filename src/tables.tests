@@ -1,12 +1,13 @@
 import random
 import ./label_files
 import ./labels { Label }
+import ./listeners { ListenerNames }
 import ./samples {
   FewMarks, label, labels_of, morning, park, ragged_labels, review_of, drawn_sheet, verdicts_of,
 }
 import ./spans
 import ./tree { Category, Tree }
-import ./verdicts { Listener }
+import ./verdicts
 
 fn expect_agreed_reads_back(review: Review) {
   agreed = review.findings.filter_map(finding => finding.agreed)
@@ -56,7 +57,11 @@ fn exchanged_reason(reason: Str) -> Text {
 
 fn expect_exchange_changes_only_the_order(ann: [Label], ben: [Label], categories: Tree) {
   review = review_of(ann, ben, categories)
-  exchanged = Review { ..review_of(ben, ann, categories), first_name: "ben", second_name: "ann" }
+  exchanged = Review {
+    ..review_of(ben, ann, categories),
+    names: ListenerNames { first: "ben", second: "ann" },
+  }
+
   expect to_csv(:agreed, exchanged) == to_csv(:agreed, review)
   expect printed(:groups, exchanged)
     == printed(:groups, review).sorted_by(row => (number(row[0]), row[1] == "ann"))
@@ -207,15 +212,14 @@ fn expect_sheet_reads_back(names: [Text], first_name: Str, second_name: Str) {
     writer.write_row([second_name, "0", "1", "4000", "9000", name, ["yes", "no"][at % 2]])
   }
 
-  first = Listener { name: first_name, labels: marked }
-  second = Listener { name: second_name, labels: marked }
-  heard = verdicts.parse(writer.take_text(), first, second, categories)
-  review = Review { ..review_of(marked, marked, categories), sheet: heard, first_name, second_name }
+  listener_names = ListenerNames { first: first_name, second: second_name }
+  heard = verdicts.parse(writer.take_text(), marked, marked, listener_names, categories)
+  review = Review { ..review_of(marked, marked, categories), sheet: heard, names: listener_names }
 
-  read = verdicts.parse(to_csv(:doubts, review), first, second, categories)
+  read = verdicts.parse(to_csv(:doubts, review), marked, marked, listener_names, categories)
   for one in marked {
-    expect heard.on(one, true) is not none and read.on(one, true) == heard.on(one, true)
-    expect read.on(one, false) == if one.source % 2 == 0 { :kept(one.source) } else { :rejected }
+    expect heard.on(one, :first) is not none and read.on(one, :first) == heard.on(one, :first)
+    expect read.on(one, :second) == if one.source % 2 == 0 { :kept(one.source) } else { :rejected }
   }
 }
 
@@ -252,8 +256,8 @@ test "the printed sheet keeps every verdict that was read" (seed: u32) {
   heard = verdicts_of(drawn_sheet(edit rng, ann, ben), ("ann", ann), ("ben", ben))
   sheet = to_csv(:doubts, Review { ..review_of(ann, ben, park()), sheet: heard })
   read = verdicts_of(sheet, ("ann", ann), ("ben", ben))
-  expect ann.all(one => read.on(one, true) == heard.on(one, true))
-  expect ben.all(one => read.on(one, false) == heard.on(one, false))
+  expect ann.all(one => read.on(one, :first) == heard.on(one, :first))
+  expect ben.all(one => read.on(one, :second) == heard.on(one, :second))
 }
 
 test "exchanging the files changes no final label" (seed: u32) {

@@ -3,6 +3,7 @@ import csv
 import unicode
 import ./label_files { find_source, label_columns, read_label }
 import ./labels { Label }
+import ./listeners { Listener, ListenerNames }
 import ./rows { Rows }
 import ./spans { Patch }
 import ./tree { Category, Tree }
@@ -11,10 +12,10 @@ import ./tree { Category, Tree }
 pub type Verdict = kept(Category) | rejected
 
 // A sheet knows a label by who wrote it and what it says, since its line and its group can change.
-data Key { is_first: Bool, patch: Patch, source: Category }
+data Key { listener: Listener, patch: Patch, source: Category }
 
-fn key_of(label: Label, is_first: Bool) -> Key {
-  Key { is_first, patch: label.patch, source: label.source }
+fn key_of(label: Label, listener: Listener) -> Key {
+  Key { listener, patch: label.patch, source: label.source }
 }
 
 // `line` is the first row of the sheet that gave the verdict.
@@ -24,19 +25,22 @@ pub type Verdicts { by_label: Map<Key, Entry> }
 
 pub fn Verdicts.new() -> Verdicts { Verdicts { by_label: Map() } }
 
-// The verdict on this label from the first listener, or else from the second.
-pub fn Verdicts.on(self, label: Label, is_first: Bool) -> Verdict? {
-  @by_label.get(key_of(label, is_first))?.verdict
+pub fn Verdicts.on(self, label: Label, listener: Listener) -> Verdict? {
+  @by_label.get(key_of(label, listener))?.verdict
 }
-
-pub data Listener { name: Str, labels: [Label] }
 
 const sheet_columns: List<Text> = label_columns + ["listener", "verdict"]
 
 // Reads a sheet. Rows with a blank verdict are ignored.
-pub fn parse(text: Str, first: Listener, second: Listener, tree: Tree) -> Verdicts {
-  var marked = Set.of(first.labels.map(label => key_of(label, true)))
-  marked.extend(second.labels.map(label => key_of(label, false)))
+pub fn parse(
+  text: Str,
+  first: [Label],
+  second: [Label],
+  names: ListenerNames,
+  tree: Tree,
+) -> Verdicts {
+  var marked = Set.of(first.map(label => key_of(label, :first)))
+  marked.extend(second.map(label => key_of(label, :second)))
 
   var rows = Rows.new(text, sheet_columns), found = Verdicts.new()
   while rows.next() {
@@ -45,9 +49,8 @@ pub fn parse(text: Str, first: Listener, second: Listener, tree: Tree) -> Verdic
 
     label = read_label(rows, tree)
     name = rows.cell("listener")
-    is_first =
-      names_the_first(name, first.name, second.name) else fail rows.mistake(:unknown_listener(name))
-    key = key_of(label, is_first)
+    listener = names.find(name) else fail rows.mistake(:unknown_listener(name))
+    key = key_of(label, listener)
     if not marked.has(key) { fail rows.mistake(:no_such_label(name.trim())) }
 
     verdict = read_verdict(cell, label, tree) else fail rows.mistake(:unknown_verdict(cell))
@@ -56,20 +59,6 @@ pub fn parse(text: Str, first: Listener, second: Listener, tree: Tree) -> Verdic
   }
 
   found
-}
-
-// Returns none if the cell names neither listener. Two files' names may differ only in case or in
-// spaces, so those are ignored only when there's no closer match.
-fn names_the_first(cell: Str, first: Str, second: Str) -> Bool? {
-  for name in [csv.unescape_formula(cell), csv.unescape_formula(cell.trim()), Text(cell.trim())] {
-    if name == first or name == second { return name == first }
-
-    key = unicode.name_key(name)
-    fits_first = key == unicode.name_key(first)
-    if fits_first != (key == unicode.name_key(second)) { return fits_first }
-  }
-
-  none
 }
 
 // The two words outrank any category of the same name, however the tree would let that be spelled.

@@ -1,4 +1,4 @@
-import ./samples { category, label, park }
+import ./samples { ann_and_ben, category, label, park }
 
 const header = "listener,start,end,low,high,source,verdict\n"
 
@@ -6,11 +6,11 @@ const header = "listener,start,end,low,high,source,verdict\n"
 fn read_sheet(text: Str) -> Verdicts {
   ann: List<Label> = [label("wren", 1, 2)]
   ben = ann + [label("thrush", 1, 2)]
-  parse(text, Listener { name: "ann", labels: ann }, Listener { name: "ben", labels: ben }, park())
+  parse(text, ann, ben, ann_and_ben, park())
 }
 
 fn verdict_on_wren(cell: Str) -> Verdict? {
-  read_sheet("{header}ann,1,2,4000,9000,wren,{cell}").on(label("wren", 1, 2), true)
+  read_sheet("{header}ann,1,2,4000,9000,wren,{cell}").on(label("wren", 1, 2), :first)
 }
 
 test verdict_on_wren {
@@ -25,9 +25,9 @@ test verdict_on_wren {
 test "a verdict is about what one listener's label says, whichever line that's on" {
   found = read_sheet("{header}Ben,1.0,2.00,4e3,9000,WREN,no")
   wren = Label { ..label("wren", 1, 2), line: each(2, 70) }
-  expect found.on(wren, false) == :rejected
-  expect found.on(wren, true) is none
-  expect found.on(label("thrush", 1, 2), false) is none
+  expect found.on(wren, :second) == :rejected
+  expect found.on(wren, :first) is none
+  expect found.on(label("thrush", 1, 2), :second) is none
 }
 
 test "yes and no outrank categories of the same name" {
@@ -35,20 +35,6 @@ test "yes and no outrank categories of the same name" {
   marked = Label { ..label("bird", 1, 2), source: each(0, 1, 2) }
   expect read_verdict(each("No", "'\tno"), marked, categories) == :rejected
   expect read_verdict("Yes", marked, categories) == :kept(marked.source)
-}
-
-test names_the_first {
-  "ann", "ann", "ben"   => true
-  " BEN ", "ann", "ben" => false
-  "cy", "ann", "ben"    => none
-  "", "ann", "ben"      => none
-  "ann", "Ann", "ann"   => false
-  " Ann", "Ann", "ann"  => true
-  "ANN", "Ann", "ann"   => none
-  "ann ", "ann", "ann " => false
-  "'-y", "-y", "'-y"    => true
-  "''-y", "-y", "'-y"   => false
-  "'-y", "ann", "'-y"   => false
 }
 
 fn refusal(text: Str) -> Text {

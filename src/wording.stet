@@ -1,7 +1,9 @@
 // The words for the findings, which the report and the CSV tables share.
 import ./doubts
 import ./findings { Finding }
+import ./groups { Group }
 import ./labels { Label }
+import ./listeners { Listener }
 import ./reviews { Review }
 import ./stretches { Stretch }
 import ./tree { Tree }
@@ -20,19 +22,20 @@ pub fn reasons(stretch: Stretch, review: Review) -> List<Text> {
 pub fn reason(doubt: Finding, review: Review) -> Text {
   group = doubt.group
   heard = sources(group.labels(), review.tree)
-  first = "{sources(group.first, review.tree)} ({review.first_name})"
-  second = "{sources(group.second, review.tree)} ({review.second_name})"
-  lone = if group.first.is_empty() { second } else { first }
-  absent = if group.first.is_empty() { review.first_name } else { review.second_name }
+  lone: Listener = if group.first.is_empty() { :second } else { :first }
   cause = doubts.main_cause(doubt) else return "check of {heard}"
   match cause {
-    :missed => "{heard} missed by {absent}"
-    :kept_apart => "{lone} kept apart from another sound"
-    :confusion => "{first} or {second}"
+    :missed => "{heard} missed by {review.names.of(lone.other())}"
+    :kept_apart => "{heard_by(lone, group, review)} kept apart from another sound"
+    :confusion => "{heard_by(:first, group, review)} or {heard_by(:second, group, review)}"
     :pitch => "pitch of {heard}"
     :timing => "timing of {heard}"
     :names => "names of {heard}"
   }
+}
+
+fn heard_by(listener: Listener, group: Group, review: Review) -> Text {
+  "{sources(group.labels_by(listener), review.tree)} ({review.names.of(listener)})"
 }
 
 fn sources(labels: [Label], tree: Tree) -> Text {
