@@ -99,14 +99,6 @@ pub fn final_labels(
     }
   }
 
-  // Every name that a verdict kept gets a final label, and no other name does.
-  claim if is_settled(finding.group, verdicts) {
-    every source: Category {
-      result.any(label => label.source == source)
-        == not all_kept_as(source, finding.group, verdicts).is_empty()
-    }
-  }
-
   // No kept label is left out: each overlaps a final label of the name that it was kept under.
   claim if is_settled(finding.group, verdicts) {
     every source: Category {
@@ -132,35 +124,7 @@ pub fn final_labels(
     :settled => {
       group = finding.group
       (first, second) = (kept(group.first, :first, verdicts), kept(group.second, :second, verdicts))
-      prove every label: FinalLabel {
-        is_combined_from(label, first, second) == is_given_by(label, group, verdicts)
-      } by {
-        only_patches_matter(
-          label.patch,
-          with_name(first, label.source),
-          with_name(second, label.source),
-          kept_as(label.source, group.first, :first, verdicts),
-          kept_as(label.source, group.second, :second, verdicts),
-        )
-      }
-
-      prove every source: Category {
-        (first + second).any(label => label.source == source)
-          == not all_kept_as(source, group, verdicts).is_empty()
-      }
-
-      prove every label: FinalLabel {
-        if is_given_by(label, group, verdicts) {
-          takes_edges_from(label.patch, all_kept_as(label.source, group, verdicts))
-        }
-      } by {
-        edges_are_kept(
-          label.patch,
-          kept_as(label.source, group.first, :first, verdicts),
-          kept_as(label.source, group.second, :second, verdicts),
-        )
-      }
-
+      proof kept_labels_stand_for_verdicts(first, second, group, verdicts)
       combine(first, second)
     }
   }
@@ -203,9 +167,7 @@ pub proof fn shared_names_hide_nothing(
 
 // One listener's labels that were kept, under the names that they were kept by.
 fn kept(labels: [Label], listener: Listener, verdicts: Verdicts) -> List<Label> {
-  claim every source: Category {
-    have_same_patches(with_name(result, source), kept_as(source, labels, listener, verdicts))
-  }
+  claim are_kept_from(result, labels, listener, verdicts)
 
   labels.filter_map(label => {
     if verdicts.on(label, listener) is some(:kept(source)) {
