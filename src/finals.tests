@@ -1,6 +1,6 @@
 import random
 import ./findings
-import ./samples { category, drawn_sheet, label, morning, park, scattered_labels, verdicts_of }
+import ./samples { label, morning, park, scattered_labels }
 
 // Writes each final label as its start, its end and its name.
 fn summary(first: [Label], second: [Label]) -> List<Text> {

@@ -159,16 +159,42 @@ pub fn drawn_sheet(edit rng: random.Rng, ann: [Label], ben: [Label]) -> Text {
     + rows.map((row, verdict) => "{row},{verdict}\n").join("")
 }
 
-pub fn verdicts_of(sheet: Str, first: (Str, [Label]), second: (Str, [Label])) -> Verdicts {
-  names = ListenerNames { first: first.0, second: second.0 }
-  verdicts.parse(sheet, first.1, second.1, names, park()) catch _ {
-    panic("the sheet fits the labels")
-  }
-}
-
 pub const ann_and_ben = ListenerNames { first: "ann", second: "ben" }
+pub const ben_and_ann = ListenerNames { first: "ben", second: "ann" }
 
 pub fn review_of(ann: [Label], ben: [Label], categories: Tree) -> Review {
   found = findings.reconcile(ann, ben, categories, 0.25)
   Review { findings: found, tree: categories, names: ann_and_ben }
 }
+
+// Each listener's labels for a morning, and a sheet of verdicts on them.
+pub data HeardMorning {
+  first: List<Label>,
+  second: List<Label>,
+  names: ListenerNames = ann_and_ben,
+  sheet: Text,
+}
+
+pub fn heard_morning(seed: u32) -> HeardMorning {
+  var rng = random.new(seed)
+  (first, second) = (morning(edit rng), morning(edit rng))
+  HeardMorning { first, second, sheet: drawn_sheet(edit rng, first, second) }
+}
+
+// The same files, given in the other order.
+pub fn HeardMorning.exchanged(self) -> HeardMorning {
+  names = ListenerNames { first: @names.second, second: @names.first }
+  HeardMorning { ..self, first: @second, second: @first, names }
+}
+
+pub fn HeardMorning.verdicts(self) -> Verdicts {
+  verdicts.parse(@sheet, @first, @second, @names, park()) catch _ {
+    panic("the sheet fits the labels")
+  }
+}
+
+pub fn HeardMorning.without_sheet(self) -> Review {
+  Review { ..review_of(@first, @second, park()), names: @names }
+}
+
+pub fn HeardMorning.with_sheet(self) -> Review { Review { ..@without_sheet(), sheet: @verdicts() } }

@@ -3,9 +3,7 @@ import ./doubts { has_doubtful_timing }
 import ./findings
 import ./labels { Label }
 import ./plain_pairing { is_marked, seconds_in }
-import ./samples {
-  Mark, label, labels_of, morning, park, scattered_labels, drawn_sheet, verdicts_of,
-}
+import ./samples { Mark, heard_morning, label, labels_of, morning, park, scattered_labels }
 
 fn stretches_of(first: [Label], second: [Label]) -> List<Stretch> {
   to_hear_again(findings.reconcile(first, second, park(), 0.25), Verdicts.new(), Set())
@@ -104,10 +102,9 @@ test "stretches are as short as their doubts allow, and no two could be one" (se
 }
 
 test "the stretches hold each open doubt once, and nothing else" (seed: u32) {
-  var rng = random.new(seed)
-  (ann, ben) = (morning(edit rng), morning(edit rng))
-  heard = verdicts_of(drawn_sheet(edit rng, ann, ben), ("ann", ann), ("ben", ben))
-  found = findings.reconcile(ann, ben, park(), 0.25)
+  review = heard_morning(seed).with_sheet()
+  found = review.findings
+  heard = review.verdicts()
   before = to_hear_again(found, Verdicts.new(), Set()).flat_map(stretch => stretch.doubts)
   after = to_hear_again(found, heard, Set()).flat_map(stretch => stretch.doubts)
   for finding in found {

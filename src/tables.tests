@@ -3,7 +3,8 @@ import ./label_files
 import ./labels { Label }
 import ./listeners { ListenerNames }
 import ./samples {
-  FewMarks, label, labels_of, morning, park, ragged_labels, review_of, drawn_sheet, verdicts_of,
+  FewMarks, HeardMorning, ben_and_ann, drawn_sheet, heard_morning, label, labels_of, morning, park,
+  ragged_labels, review_of,
 }
 import ./spans
 import ./tree { Category, Tree }
@@ -57,10 +58,7 @@ fn exchanged_reason(reason: Str) -> Text {
 
 fn expect_exchange_changes_only_the_order(ann: [Label], ben: [Label], categories: Tree) {
   review = review_of(ann, ben, categories)
-  exchanged = Review {
-    ..review_of(ben, ann, categories),
-    names: ListenerNames { first: "ben", second: "ann" },
-  }
+  exchanged = Review { ..review_of(ben, ann, categories), names: ben_and_ann }
 
   expect to_csv(:agreed, exchanged) == to_csv(:agreed, review)
   expect printed(:groups, exchanged)
@@ -91,18 +89,16 @@ test "exchanging the files changes only the order in a crowd's tables" (seed: u3
 }
 
 test "the groups table has each label once, as its listener wrote it" (seed: u32) {
-  var rng = random.new(seed)
-  (ann, ben) = (morning(edit rng), morning(edit rng))
-  rows = printed(:groups, review_of(ann, ben, park())).sorted_by(row => number(row[2]))
-  for (listener, marked) in [("ann", ann), ("ben", ben)] {
+  drawn = heard_morning(seed)
+  rows = printed(:groups, drawn.without_sheet()).sorted_by(row => number(row[2]))
+  for (listener, marked) in [("ann", drawn.first), ("ben", drawn.second)] {
     lines = rows.filter(row => row[1] == listener).map(row => row[3..8].join(","))
     expect label_files.parse("start,end,low,high,source\n{lines.join("\n")}", park()) == marked
   }
 }
 
 test "a group with one row is in a printed stretch, and not in the agreed table" (seed: u32) {
-  var rng = random.new(seed)
-  review = review_of(morning(edit rng), morning(edit rng), park())
+  review = heard_morning(seed).without_sheet()
   (agreed, to_hear) = (printed(:agreed, review), printed(:stretches, review))
   rows = printed(:groups, review)
   for group in rows.chunks_by(row => row[0]) {
@@ -164,8 +160,7 @@ test "no table lets a spreadsheet run a name as a formula" {
 }
 
 test "the sheet has the rows of `groups` for just the groups that are heard again" (seed: u32) {
-  var rng = random.new(seed)
-  review = review_of(morning(edit rng), morning(edit rng), park())
+  review = heard_morning(seed).without_sheet()
   sheet = printed(:doubts, review)
   numbers = Set.of(sheet.map(row => row[0]))
   expected = printed(:groups, review).filter(row => numbers.has(row[0]))
@@ -180,8 +175,7 @@ test "the sheet has the rows of `groups` for just the groups that are heard agai
 test "a group with a shared name and another is on the sheet, and no other is there for its names" (
   seed: u32,
 ) {
-  var rng = random.new(seed)
-  review = review_of(morning(edit rng), morning(edit rng), park())
+  review = heard_morning(seed).without_sheet()
   sheet = printed(:doubts, review)
   for group in printed(:groups, review).chunks_by(row => row[0]) {
     names = Set.of(group.map(row => row[7])).keys().sorted_by(name => samples.category(name))
@@ -241,40 +235,24 @@ test "the sheet reads back whatever signs the names have" (
 }
 
 test "verdicts change nothing in the agreed, groups and confusions tables" (seed: u32) {
-  var rng = random.new(seed)
-  (ann, ben) = (morning(edit rng), morning(edit rng))
-  review = review_of(ann, ben, park())
-  heard = verdicts_of(drawn_sheet(edit rng, ann, ben), ("ann", ann), ("ben", ben))
+  drawn = heard_morning(seed)
+  (before, after) = (drawn.without_sheet(), drawn.with_sheet())
   for table in [Table.agreed, Table.groups, Table.confusions] {
-    expect to_csv(table, Review { ..review, sheet: heard }) == to_csv(table, review)
+    expect to_csv(table, after) == to_csv(table, before)
   }
 }
 
 test "the printed sheet keeps every verdict that was read" (seed: u32) {
-  var rng = random.new(seed)
-  (ann, ben) = (morning(edit rng), morning(edit rng))
-  heard = verdicts_of(drawn_sheet(edit rng, ann, ben), ("ann", ann), ("ben", ben))
-  sheet = to_csv(:doubts, Review { ..review_of(ann, ben, park()), sheet: heard })
-  read = verdicts_of(sheet, ("ann", ann), ("ben", ben))
-  expect ann.all(one => read.on(one, :first) == heard.on(one, :first))
-  expect ben.all(one => read.on(one, :second) == heard.on(one, :second))
+  drawn = heard_morning(seed)
+  heard = drawn.verdicts()
+  read = HeardMorning { ..drawn, sheet: to_csv(:doubts, drawn.with_sheet()) }.verdicts()
+  expect drawn.first.all(one => read.on(one, :first) == heard.on(one, :first))
+  expect drawn.second.all(one => read.on(one, :second) == heard.on(one, :second))
 }
 
 test "exchanging the files changes no final label" (seed: u32) {
-  var rng = random.new(seed)
-  (ann, ben) = (morning(edit rng), morning(edit rng))
-  sheet = drawn_sheet(edit rng, ann, ben)
-  review = Review {
-    ..review_of(ann, ben, park()),
-    sheet: verdicts_of(sheet, ("ann", ann), ("ben", ben)),
-  }
-
-  exchanged = Review {
-    ..review_of(ben, ann, park()),
-    sheet: verdicts_of(sheet, ("ben", ben), ("ann", ann)),
-  }
-
-  expect to_csv(:final, exchanged) == to_csv(:final, review)
+  drawn = heard_morning(seed)
+  expect to_csv(:final, drawn.exchanged().with_sheet()) == to_csv(:final, drawn.with_sheet())
 }
 
 // A plain model of a settled doubt's final rows, worked out from its rows in the sheet.
@@ -317,10 +295,7 @@ fn plain_shared(sides: [List<Row>], column: Size) -> Row? {
 }
 
 test "the final table is what a plain model makes of the sheet and the agreed table" (seed: u32) {
-  var rng = random.new(seed)
-  (ann, ben) = (morning(edit rng), morning(edit rng))
-  heard = verdicts_of(drawn_sheet(edit rng, ann, ben), ("ann", ann), ("ben", ben))
-  review = Review { ..review_of(ann, ben, park()), sheet: heard }
+  review = heard_morning(seed).with_sheet()
   sheet = printed(:doubts, review)
   var expected = List<Row>()
   for row in printed(:agreed, review) {
@@ -348,7 +323,7 @@ fn drawn_accepted(edit rng: random.Rng) -> Set<Category> {
 fn partly_heard(edit rng: random.Rng) -> Review {
   (ann, ben) = (morning(edit rng), morning(edit rng))
   sheet = drawn_sheet(edit rng, ann.first_items(rng.below(20)), ben.first_items(rng.below(20)))
-  Review { ..review_of(ann, ben, park()), sheet: verdicts_of(sheet, ("ann", ann), ("ben", ben)) }
+  HeardMorning { first: ann, second: ben, sheet }.with_sheet()
 }
 
 test "accepted names change nothing in the agreed, groups and confusions tables" (seed: u32) {
