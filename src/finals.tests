@@ -1,6 +1,8 @@
 import random
 import ./findings
-import ./samples { label, morning, park, scattered_labels }
+import ./plain_finals { plain_final_table }
+import ./printed
+import ./samples { heard_morning, label, morning, park, scattered_labels }
 
 // Writes each final label as its start, its end and its name.
 fn summary(first: [Label], second: [Label]) -> List<Text> {
@@ -53,4 +55,9 @@ test "a group that isn't a doubt has an agreed label, which is final" (
       }
     }
   }
+}
+
+test "the final table is what a plain model makes of the sheet and the agreed table" (seed: u32) {
+  review = heard_morning(seed).with_sheet()
+  expect printed.final(review) == plain_final_table(printed.agreed(review), printed.sheet(review))
 }

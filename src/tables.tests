@@ -2,6 +2,8 @@ import random
 import ./label_files
 import ./labels { Label }
 import ./listeners { ListenerNames }
+import ./plain_finals { as_final }
+import ./printed { ConfusionRow, GroupRow, SheetRow, StretchRow, number }
 import ./samples {
   FewMarks, HeardMorning, ben_and_ann, drawn_sheet, heard_morning, label, labels_of, morning, park,
   ragged_labels, review_of,
@@ -44,11 +46,6 @@ test "the agreed table reads back to the last decimal place" {
   expect_agreed_reads_back(review_of(marked, marked, park()))
 }
 
-// A table's rows as a reader of the output gets them, without the header.
-fn printed(table: Table, review: Review) -> List<Row> {
-  copy csv.rows(to_csv(table, review), ',')[1..]
-}
-
 // Turns "wren (ann) or thrush (ben) x2" into "thrush (ben) or wren (ann) x2".
 fn exchanged_reason(reason: Str) -> Text {
   (first, some(rest)) = reason.cut_text(" or ") else return reason
@@ -59,61 +56,68 @@ fn exchanged_reason(reason: Str) -> Text {
 fn expect_exchange_changes_only_the_order(ann: [Label], ben: [Label], categories: Tree) {
   review = review_of(ann, ben, categories)
   exchanged = Review { ..review_of(ben, ann, categories), names: ben_and_ann }
-
   expect to_csv(:agreed, exchanged) == to_csv(:agreed, review)
-  expect printed(:groups, exchanged)
-    == printed(:groups, review).sorted_by(row => (number(row[0]), row[1] == "ann"))
+  expect printed.groups(exchanged)
+    == printed.groups(review).sorted_by(row => (number(row.group), row.listener == "ann"))
 
-  confusions = printed(:confusions, review)
-  swapped: List<Row> = printed(:confusions, exchanged).map(row => [row[1], row[0], row[2], row[3]])
+  confusions = printed.confusions(review)
+  swapped = printed.confusions(exchanged)
+    .map(row => ConfusionRow { ..row, first: row.second, second: row.first })
   expect swapped.sorted() == confusions.sorted()
-  expect swapped.map(row => (row[2], row[3])) == confusions.map(row => (row[2], row[3]))
+  expect swapped.map(row => (row.difference, row.sounds))
+    == confusions.map(row => (row.difference, row.sounds))
 
-  var expected = printed(:stretches, review)
+  var expected = printed.stretches(review)
   for edit row in expected {
-    row[3] = row[3].split_text(", ").map(exchanged_reason).join(", ")
+    row.why = row.why.split_text(", ").map(exchanged_reason).join(", ")
   }
 
-  expect printed(:stretches, exchanged) == expected
+  expect printed.stretches(exchanged) == expected
 }
-
-fn number(cell: Str) -> F64 { cell.to_float() else panic("this column has numbers") }
 
 test "exchanging the files changes only the order in the tables" (ann: FewMarks, ben: FewMarks) {
   expect_exchange_changes_only_the_order(labels_of(ann), labels_of(ben), park())
 }
 
 test "exchanging the files changes only the order in a crowd's tables" (seed: u32) {
-  var rng = random.new(seed)
-  expect_exchange_changes_only_the_order(morning(edit rng), morning(edit rng), park())
+  drawn = heard_morning(seed)
+  expect_exchange_changes_only_the_order(drawn.first, drawn.second, park())
 }
 
 test "the groups table has each label once, as its listener wrote it" (seed: u32) {
   drawn = heard_morning(seed)
-  rows = printed(:groups, drawn.without_sheet()).sorted_by(row => number(row[2]))
+  rows = printed.groups(drawn.without_sheet()).sorted_by(row => number(row.line))
   for (listener, marked) in [("ann", drawn.first), ("ben", drawn.second)] {
-    lines = rows.filter(row => row[1] == listener).map(row => row[3..8].join(","))
+    lines = rows
+      .filter(row => row.listener == listener)
+      .map(row => "{row.start},{row.end},{row.low},{row.high},{row.source}")
     expect label_files.parse("start,end,low,high,source\n{lines.join("\n")}", park()) == marked
   }
 }
 
+fn plays(stretch: StretchRow, row: GroupRow) -> Bool {
+  number(stretch.start) <= number(row.start) and number(row.end) <= number(stretch.end)
+}
+
 test "a group with one row is in a printed stretch, and not in the agreed table" (seed: u32) {
   review = heard_morning(seed).without_sheet()
-  (agreed, to_hear) = (printed(:agreed, review), printed(:stretches, review))
-  rows = printed(:groups, review)
-  for group in rows.chunks_by(row => row[0]) {
+  (agreed, to_hear) = (printed.agreed(review), printed.stretches(review))
+  rows = printed.groups(review)
+  for group in rows.chunks_by(row => row.group) {
     row = group[0]
-    expect (group.size == 1) == (row[8] is "missed" | "kept apart")
+    expect (group.size == 1) == (row.differences is "missed" | "kept apart")
     if group.size > 1 { continue }
-    expect not agreed.any(one => one[5] == row[0])
-    expect to_hear.any(one => number(one[0]) <= number(row[3]) and number(row[4]) <= number(one[1]))
+    expect not agreed.any(one => one.group == row.group)
+    expect to_hear.any(one => plays(one, row))
   }
 }
 
 // Each whole hertz from a listener's lowest to their highest, in a group's rows. Ragged labels stay
 // under 12 Hz.
-fn hertz_of(listener: Str, group: [Row]) -> Set<Int> {
-  ends = group.filter(row => row[1] == listener).flat_map(row => [number(row[5]), number(row[6])])
+fn hertz_of(listener: Str, group: [GroupRow]) -> Set<Int> {
+  ends = group
+    .filter(row => row.listener == listener)
+    .flat_map(row => [number(row.low), number(row.high)])
   var found = Set<Int>()
   for hertz in 0..12 {
     if ends.any(end => end <= F64(hertz)) and ends.any(end => end > F64(hertz)) {
@@ -130,20 +134,15 @@ test "a group differs in pitch just if under half is shared, and then it's heard
   var rng = random.new(seed)
   for _ in 0..10 {
     review = review_of(ragged_labels(edit rng), ragged_labels(edit rng), park())
-    (rows, to_hear) = (printed(:groups, review), printed(:stretches, review))
-    for group in rows.chunks_by(row => row[0]) {
+    (rows, to_hear) = (printed.groups(review), printed.stretches(review))
+    for group in rows.chunks_by(row => row.group) {
       (ann, ben) = (hertz_of("ann", group), hertz_of("ben", group))
       differs = ann.intersection(ben).size * 2 < min(ann.size, ben.size)
-      expect group[0][8].ends_with("pitch") == differs
+      expect group[0].differences.ends_with("pitch") == differs
       if not differs { continue }
 
-      reason = if group[0][8].contains("confusion") { " or " } else { "pitch of " }
-      expect to_hear.any(one => {
-        one[3].contains(reason)
-          and group.all(
-            row => number(one[0]) <= number(row[3]) and number(row[4]) <= number(one[1])
-          )
-      })
+      reason = if group[0].differences.contains("confusion") { " or " } else { "pitch of " }
+      expect to_hear.any(one => one.why.contains(reason) and group.all(row => plays(one, row)))
     }
   }
 }
@@ -155,33 +154,37 @@ test "no table lets a spreadsheet run a name as a formula" {
 
   // A confusion has no final label, so that table gets two labels that agree.
   other = if table is :final { ann } else { ben }
-  cells = printed(table, review_of([ann], [other], tree.parse("=x\n =y\n =z"))).join([])
+  review = review_of([ann], [other], tree.parse("=x\n =y\n =z"))
+  cells = csv.rows(to_csv(table, review), ',')[1..].join([])
   expect cells.any(cell => cell.starts_with("'=")) and not cells.any(cell => cell.starts_with("="))
 }
 
 test "the sheet has the rows of `groups` for just the groups that are heard again" (seed: u32) {
   review = heard_morning(seed).without_sheet()
-  sheet = printed(:doubts, review)
-  numbers = Set.of(sheet.map(row => row[0]))
-  expected = printed(:groups, review).filter(row => numbers.has(row[0]))
-  expect sheet.map(row => row[..7].join(","))
-    == expected.map(row => (row[..2] + row[3..8]).join(","))
+  sheet = printed.sheet(review)
+  numbers = Set.of(sheet.map(row => row.group))
+  expected = printed.groups(review).filter(row => numbers.has(row.group))
+  expect sheet.size == expected.size
+  for at, row in sheet {
+    GroupRow { group, listener, start, end, low, high, source, .. } = expected[at]
+    expect row == SheetRow { ..row, group, listener, start, end, low, high, source }
+  }
 
-  to_hear = printed(:stretches, review)
-  expect F64(numbers.size) == to_hear.sum(row => number(row[2]))
-  expect sheet.all(row => to_hear.any(one => one[3].contains(row[7])))
+  to_hear = printed.stretches(review)
+  expect F64(numbers.size) == to_hear.sum(row => number(row.doubts))
+  expect sheet.all(row => to_hear.any(one => one.why.contains(row.why)))
 }
 
 test "a group with a shared name and another is on the sheet, and no other is there for its names" (
   seed: u32,
 ) {
   review = heard_morning(seed).without_sheet()
-  sheet = printed(:doubts, review)
-  for group in printed(:groups, review).chunks_by(row => row[0]) {
-    names = Set.of(group.map(row => row[7])).keys().sorted_by(name => samples.category(name))
-    is_shared = group.any(a => group.any(b => a[1] != b[1] and a[7] == b[7]))
-    why = sheet.first_where(row => row[0] == group[0][0]).map(row => row[7]) else ""
-    differences = group[0][8]
+  sheet = printed.sheet(review)
+  for group in printed.groups(review).chunks_by(row => row.group) {
+    names = Set.of(group.map(row => row.source)).keys().sorted_by(name => samples.category(name))
+    is_shared = group.any(a => group.any(b => a.listener != b.listener and a.source == b.source))
+    why = sheet.first_where(row => row.group == group[0].group)?.why else ""
+    differences = group[0].differences
     if not is_shared or names.size == 1 {
       expect not why.starts_with("names of")
     } else if differences.contains("confusion") {
@@ -255,60 +258,6 @@ test "exchanging the files changes no final label" (seed: u32) {
   expect to_csv(:final, drawn.exchanged().with_sheet()) == to_csv(:final, drawn.with_sheet())
 }
 
-// A plain model of a settled doubt's final rows, worked out from its rows in the sheet.
-fn plain_final_rows(group: [Row]) -> List<Row> {
-  var found = List<Row>()
-  for name in samples.outline.lines().map(line => Text(line.trim())) {
-    kept = group.filter(row => row[8] == name or (row[8] == "yes" and row[6] == name))
-    sides = ["ann", "ben"].map(listener => kept.filter(row => row[1] == listener))
-    boxes: List<Row> = if plain_shared(sides, 2) is some(time)
-        and plain_shared(sides, 4) is some(pitch) {
-      outside = kept.filter(row => are_apart(row[2..4], time) or are_apart(row[4..6], pitch))
-      [time + pitch] + outside.map(row => copy row[2..6])
-    } else {
-      kept.map(row => copy row[2..6])
-    }
-
-    for box in boxes { found.push(box + [name, group[0][0], "verdict"]) }
-  }
-
-  found.sorted_by(row => row[..4].map(number))
-}
-
-// Whether one range ends by the time that the other starts.
-fn are_apart(a: [Text], b: [Text]) -> Bool {
-  number(a[1]) <= number(b[0]) or number(b[1]) <= number(a[0])
-}
-
-// What both sides span in this column and the next, if that's at least half of either's span.
-fn plain_shared(sides: [List<Row>], column: Size) -> Row? {
-  var lows = List<Text>(), highs = List<Text>()
-  for side in sides {
-    lows.push((try side.min_by(row => number(row[column])))[column])
-    highs.push((try side.max_by(row => number(row[column + 1])))[column + 1])
-  }
-
-  (low, high) = (try lows.max_by(number), try highs.min_by(number))
-  is_solid =
-    [0, 1].any(at => (number(high) - number(low)) * 2 >= number(highs[at]) - number(lows[at]))
-  if is_solid { [low, high] } else { none }
-}
-
-test "the final table is what a plain model makes of the sheet and the agreed table" (seed: u32) {
-  review = heard_morning(seed).with_sheet()
-  sheet = printed(:doubts, review)
-  var expected = List<Row>()
-  for row in printed(:agreed, review) {
-    if not sheet.any(doubt => doubt[0] == row[5]) { expected.push(row[..6] + ["agreed"]) }
-  }
-
-  for group in sheet.chunks_by(row => row[0]) {
-    if group.all(row => not row[8].is_empty()) { expected.extend(plain_final_rows(group)) }
-  }
-
-  expect printed(:final, review) == expected.sorted_by(row => number(row[5]))
-}
-
 // Each category is accepted one time in four.
 fn drawn_accepted(edit rng: random.Rng) -> Set<Category> {
   var chosen = List<Category>()
@@ -339,39 +288,44 @@ test "a group with a verdict has the same rows and final labels, whatever is acc
   var rng = random.new(seed)
   review = partly_heard(edit rng)
   accepting = Review { ..review, accepted: drawn_accepted(edit rng) }
-  heard = printed(:doubts, review).filter(row => not row[8].is_empty()).map(row => row[0])
-  for (table, group_column) in [(Table.doubts, 0), (Table.final, 5)] {
-    expect printed(table, accepting).filter(row => heard.has(row[group_column]))
-      == printed(table, review).filter(row => heard.has(row[group_column]))
-  }
+  heard = printed.sheet(review).filter(row => not row.verdict.is_empty()).map(row => row.group)
+  expect printed.sheet(accepting).filter(row => heard.has(row.group))
+    == printed.sheet(review).filter(row => heard.has(row.group))
+  expect printed.final(accepting).filter(row => heard.has(row.group))
+    == printed.final(review).filter(row => heard.has(row.group))
 }
 
 test "just the accepted groups leave the sheet and the stretches, and become final" (seed: u32) {
   var rng = random.new(seed)
   review = partly_heard(edit rng)
   accepting = Review { ..review, accepted: drawn_accepted(edit rng) }
-  sheet = printed(:doubts, review)
-  taken = printed(:agreed, review).filter(row => {
-    rows = sheet.filter(doubt => doubt[0] == row[5])
-    is_unheard = not rows.is_empty() and rows.all(doubt => doubt[8].is_empty())
-    is_unheard and accepting.accepted.has(samples.category(row[4])) and not row[6].contains("pitch")
+  sheet = printed.sheet(review)
+  taken = printed.agreed(review).filter(row => {
+    rows = sheet.filter(doubt => doubt.group == row.group)
+    is_unheard = not rows.is_empty() and rows.all(doubt => doubt.verdict.is_empty())
+    is_unheard
+      and accepting.accepted.has(samples.category(row.source))
+      and not row.differences.contains("pitch")
   })
 
-  left = sheet.filter(doubt => not taken.any(row => row[5] == doubt[0]))
-  expect printed(:doubts, accepting) == left
+  left = sheet.filter(doubt => not taken.any(row => row.group == doubt.group))
+  expect printed.sheet(accepting) == left
 
-  open = Set.of(left.filter(doubt => doubt[8].is_empty()).map(doubt => doubt[0]))
+  open = Set.of(left.filter(doubt => doubt.verdict.is_empty()).map(doubt => doubt.group))
   expect accepting.count(:open) == open.size
-  expect printed(:stretches, accepting).sum(row => number(row[2])) == F64(open.size)
+  expect printed.stretches(accepting).sum(row => number(row.doubts)) == F64(open.size)
 
-  expected = printed(:final, review) + taken.map(row => row[..6] + ["agreed"])
-  expect printed(:final, accepting) == expected.sorted_by(row => number(row[5]))
+  expected = printed.final(review) + taken.map(as_final)
+  expect printed.final(accepting) == expected.sorted_by(row => number(row.group))
 }
 
-test "exchanging the files changes no final label when names are accepted" (seed: u32) {
-  var rng = random.new(seed)
-  (ann, ben) = (morning(edit rng), morning(edit rng))
+test "exchanging the files changes no final label when names are accepted" (
+  seed: u32,
+  names_seed: u32,
+) {
+  drawn = heard_morning(seed)
+  var rng = random.new(names_seed)
   accepted = drawn_accepted(edit rng)
-  expect to_csv(:final, Review { ..review_of(ben, ann, park()), accepted })
-    == to_csv(:final, Review { ..review_of(ann, ben, park()), accepted })
+  expect to_csv(:final, Review { ..drawn.exchanged().without_sheet(), accepted })
+    == to_csv(:final, Review { ..drawn.without_sheet(), accepted })
 }
